@@ -1,0 +1,22 @@
+# Notes
+
+## Open questions about the spec
+- **Is `x` allowed on an odd number of bells?** One bell has no partner. We treat that as an omitted
+  outside place, and the last bell stays, so `x` on five bells is `5`.
+- **How are calls given?** The spec doesn't say. Each call is defined by a letter, and a calling has
+  a letter for each lead. No call is built in, since a bob differs from method to method, and a
+  wrong guess could pass a false touch as true.
+- **What happens when the calling runs out?** It starts again, as in a touch of several parts.
+  Ringing plain leads from there might never bring the opening row back.
+- **What if the opening row returns before the calling is done?** We ring on, and count that row as
+  a repeat. Stopping there would call a touch true without having rung its calls.
+
+## Rules that must always hold
+1. Every row has each bell exactly once.
+2. No bell moves more than one place from one row to the next.
+3. The places that I wrote stay still, and no others do, apart from an outside place whose bell has
+   nobody to swap with.
+4. The ringing follows my notation and my calls, and stops when the opening row returns.
+5. A touch is called true only if no row repeats before the final return, and I'm told of every
+   repeat.
+6. Notation that's recovered from my rows rings those rows again.
