@@ -1,0 +1,58 @@
+// A row is the order in which the bells ring once each.
+import ./changes { Change, Stage, max_bells, symbols }
+
+// A bell's number, counted from 0.
+pub type Bell = u8 where it < max_bells
+
+pub type Row { pub readonly bells: List<Bell> }
+  claim 1 <= @bells.size <= max_bells
+  claim has_each_bell_once(@bells)
+
+// There are as many different bells as places, and none has a higher number.
+spec fn has_each_bell_once(bells: [Bell]) -> Bool {
+  (every bell in bells { bell < bells.size }) and every later in 0..bells.size {
+    every earlier in 0..later { bells[earlier] != bells[later] }
+  }
+}
+
+pub proof fn no_bell_is_missing(row: Row) {
+  claim every number in 0..row.bells.size {
+    any bell in row.bells { bell == number }
+  }
+
+  pigeonhole_in_range(row.bells, bell => bell, 0, row.bells.size)
+}
+
+pub fn Row.rounds(stage: Stage) -> Row {
+  claim result.bells.size == stage
+  claim every place, bell in result.bells { bell == place }
+
+  Row { bells: List.filled_by(stage, place => Bell(place)) }
+}
+
+pub fn Row.stage(self) -> Stage { @bells.size }
+
+pub fn Row.after(self, change: Change) -> Row {
+  require change.moves.size == @bells.size
+  claim result.bells.size == @bells.size
+
+  // Each bell makes the move that the change gives its place.
+  claim every place, bell in @bells { result.bells[place + change.moves[place].step] == bell }
+
+  // No bell moves more than one place.
+  claim every from, bell in @bells {
+    every to, other in result.bells {
+      if bell == other { from - 1 <= to <= from + 1 }
+    }
+  }
+
+  Row { bells: List.filled_by(@bells.size, place => @bells[place + change.moves[place].step]) }
+}
+
+pub Row is Shown {
+  fn text(self) -> Text {
+    var text = ""
+    for bell in @bells { text.push(symbols[bell]) }
+    text
+  }
+}
