@@ -1,0 +1,118 @@
+// Place notation, such as x16x16x16,12.
+import ./changes { Change, Place, Stage, symbols }
+
+// Notation that has been read, but not yet fitted to a number of bells.
+pub type Notation { sections: List<Section> }
+
+// The changes between commas.
+type Section = List<Written> where it.size > 0
+
+// The places that are written for one change. An x has none.
+type Written = List<Place> where it.is_sorted()
+
+pub type NotationError =
+  | unknown_symbol(Char)
+  | no_changes
+  | empty_section
+  | out_of_order(earlier: Place, later: Place)
+  | too_high(place: Place, stage: Stage)
+  | unpaired(written: Text, place: Place)
+
+pub NotationError is Shown {
+  fn text(self) -> Text {
+    match self {
+      :unknown_symbol(symbol) => "'{symbol}' isn't a place, an x, a dot or a comma"
+      :no_changes => "there are no changes"
+      :empty_section => "a comma needs changes on both sides"
+      :out_of_order(earlier, later) => "place {spell([later])} can't follow place {spell([earlier])} in one change. Is a dot missing?"
+      :too_high(place, stage) =>
+        "there's no place {spell([place])} on {stage.with_noun("bell", "bells")}"
+      :unpaired(written, place) =>
+        "{written} leaves the bell in place {spell([place])} nobody to swap with"
+    }
+  }
+}
+
+fn spell(places: [Place]) -> Text { places.map(place => "{Char(symbols[place])}").join("") }
+
+pub fn parse(text: Str) -> Notation {
+  var sections = List<Section>()
+  for part in text.split(',') {
+    section = Section.of(parse_changes(part))
+      else fail if text.has(',') { NotationError.empty_section } else { NotationError.no_changes }
+    sections.push(section)
+  }
+
+  Notation { sections }
+}
+
+fn parse_changes(text: Str) -> List<Written> {
+  var written = List<Written>(), places = List<Place>()
+  for symbol in text.chars {
+    is_cross = symbol is 'x' | 'X' | '-'
+    if is_cross or symbol == '.' or symbol.is_space() {
+      if not places.is_empty() { written.push(replace(edit places, [])) }
+      if is_cross { written.push([]) }
+      continue
+    }
+
+    place = changes.read_symbol(symbol) else fail NotationError.unknown_symbol(symbol)
+    if places.last() is some(earlier) and earlier >= place {
+      fail NotationError.out_of_order(earlier, place)
+    }
+
+    places.push(place)
+  }
+
+  if not places.is_empty() { written.push(places) }
+  written
+}
+
+// Returns the changes that the notation stands for. If it has a comma, every section is mirrored.
+pub fn Notation.expand(self, stage: Stage) -> List<Change> {
+  var expanded = List<Change>()
+  for section in @sections {
+    fitted = section.map(written => fit(written, stage))
+    expanded.append(if @sections.size > 1 { mirrored(fitted) } else { fitted })
+  }
+
+  expanded
+}
+
+fn fit(written: Written, stage: Stage) -> Change {
+  if written.last() is some(highest) and highest >= stage {
+    fail NotationError.too_high(highest, stage)
+  }
+
+  Change.from_places(written, stage) catch e {
+    fail NotationError.unpaired(spell(written), e.place)
+  }
+}
+
+// Rings a section forward and then backward. Its last change is the pivot, and is rung only once.
+fn mirrored(section: [Change]) -> List<Change> {
+  require section.size > 0
+  claim result.size == 2 * section.size - 1
+  claim every at, change in section {
+    result[at] == change and result[result.size - 1 - at] == change
+  }
+
+  section + section[..section.size - 1].reversed()
+}
+
+// Returns the fewest bells that have every written place, and that an x can swap in pairs.
+pub fn Notation.fewest_bells(self) -> Stage {
+  var stage: Stage = 1, has_cross = false
+  for section in @sections {
+    for written in section {
+      if written.last() is some(highest) {
+        stage = max(stage, highest + 1)
+      } else {
+        has_cross = true
+      }
+    }
+  }
+
+  // At the most bells, there's no symbol left for one more.
+  if has_cross and stage < changes.max_bells { stage.round_up(2) } else { stage }
+}
