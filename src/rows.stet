@@ -30,6 +30,44 @@ pub fn Row.rounds(stage: Stage) -> Row {
   Row { bells: List.filled_by(stage, place => Bell(place)) }
 }
 
+pub type RowError = empty | unknown_symbol(Char) | repeated(Bell) | missing(Bell)
+
+pub RowError is Shown {
+  fn text(self) -> Text {
+    match self {
+      :empty => "a row needs at least one bell"
+      :unknown_symbol(symbol) => "'{symbol}' isn't a bell"
+      :repeated(bell) => "bell {Char(symbols[bell])} is there twice"
+      :missing(bell) => "bell {Char(symbols[bell])} is missing"
+    }
+  }
+}
+
+// Reads a row such as 214365. Spaces between the bells are ignored.
+pub fn Row.parse(text: Str) -> Row {
+  var bells = List<Bell>()
+  for symbol in text.chars {
+    if symbol.is_space() { continue }
+    bell = Bell(changes.read_symbol(symbol) else fail RowError.unknown_symbol(symbol))
+    if bells.has(bell) { fail RowError.repeated(bell) }
+    bells.push(bell)
+  }
+
+  if bells.is_empty() { fail RowError.empty }
+  for bell in bells {
+    if bell >= bells.size { fail RowError.missing(lowest_missing(bells)) }
+  }
+
+  proof pigeonhole_in_range(bells, bell => bell, 0, max_bells)
+  Row { bells }
+}
+
+fn lowest_missing(bells: [Bell]) -> Bell {
+  var bell: Bell = 0
+  while bells.has(bell) { bell += 1 }
+  bell
+}
+
 pub fn Row.stage(self) -> Stage { @bells.size }
 
 pub fn Row.after(self, change: Change) -> Row {
