@@ -4,8 +4,10 @@ import io
 import system
 import ./changes { Stage }
 import ./notation
+import ./report
 import ./rows { Row }
 import ./touches
+import ./truth
 
 // Expands change ringing's place notation into rows.
 type Command =
@@ -14,10 +16,16 @@ type Command =
 data Ring {
   bells: Stage?,  // how many bells, if not the fewest that the notation needs
   start: Text?,   // the opening row, if not rounds
+  only: Part?,    // print just one part
 }
 
+type Part = rows | truth
+
 Command is cli.Cli
-Ring is cli.Cli { bells as "-n --bells N", start as "--start ROW" }
+
+Ring is cli.Cli {
+  bells as "-n --bells N", start as "--start ROW", only as "--only"
+}
 
 // What the user gave can't be used.
 type BadInput { message: Text }
@@ -34,12 +42,21 @@ fn opening_row(options: Ring, fewest_bells: Stage) -> Row {
   row
 }
 
+// Returns the exit code, which is 0 for a true touch and 1 for a false one.
 fn ring(text: Str, options: Ring) -> u8 {
   method = notation.parse(text) catch e { fail BadInput { message: "notation: {e}" } }
   opening = opening_row(options, method.fewest_bells())
   lead = method.expand(opening.stage()) catch e { fail BadInput { message: "notation: {e}" } }
-  io.with_stdout(add => for row in touches.ring(opening, lead) { add("{row}\n") })
-  0
+  rung = touches.ring(opening, lead)
+  repeats = truth.find_repeats(rung)
+  io.with_stdout(add => {
+    if options.only is none | some(:rows) { report.print_rows(rung, line => add("{line}\n")) }
+    if options.only is none | some(:truth) {
+      report.print_truth(rung, repeats, line => add("{line}\n"))
+    }
+  })
+
+  if repeats.is_empty() { 0 } else { 1 }
 }
 
 fn run(command: Command) -> u8 {

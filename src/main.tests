@@ -14,10 +14,24 @@ fn refuses(message: Str) -> CommandResult {
 
 test "ring prints rows until the opening one returns" with scenarios {
   with_tool(() => {
-    expect run_command("ring x14") == prints_rows("1234 2143 2413 4231 4321 3412 3142 1324 1234")
+    expect run_command("ring x14 --only rows")
+      == prints_rows("1234 2143 2413 4231 4321 3412 3142 1324 1234")
     expect run_command("ring -14") == run_command("ring x14")
-    expect run_command("ring x --bells 6") == prints_rows("123456 214365 123456")
-    expect run_command("ring x --start 4321") == prints_rows("4321 3412 4321")
+    expect run_command("ring x --bells 6 --only rows") == prints_rows("123456 214365 123456")
+    expect run_command("ring x --start 4321 --only rows") == prints_rows("4321 3412 4321")
+  })
+}
+
+test "ring gives a verdict, and exits with 1 if it's false" with scenarios {
+  with_tool(() => {
+    expect run_command("ring x16x16x16,12 --only truth")
+      == CommandResult { stdout: "True: 60 changes on 6 bells, and no row repeats.\n" }
+    expect run_command("ring x.14.14.x --only truth") == CommandResult {
+      exit_code: 1,
+      stdout: "Row 3 repeats row 1: 2143\nFalse: 4 changes on 4 bells, with 1 repeat.\n",
+    }
+
+    expect run_command("ring x.14.14.x --only rows").exit_code == 1
   })
 }
 

@@ -1,0 +1,37 @@
+// A touch is true if no row repeats before the final return.
+import ./rows { Row }
+
+// The row numbered `at` was first rung as the row numbered `first`. The opening row is number 0.
+pub data Repeat { at: Size, first: Size }
+
+// Returns a touch's repeats, in order. Its last row is the final return, which doesn't count.
+pub fn find_repeats(rung: [Row]) -> List<Repeat> {
+  require rung.size > 0
+
+  // Every repeat is found, so a false touch is never called true.
+  claim every later in 0..(rung.size - 1) {
+    every earlier in 0..later {
+      if rung[earlier] == rung[later] {
+        any repeat in result { repeat.at == later }
+      }
+    }
+  }
+
+  // Each one is real, so a true touch is never called false.
+  claim every repeat in result {
+    repeat.first < repeat.at < rung.size - 1 and rung[repeat.first] == rung[repeat.at]
+  }
+
+  var first_rung = Map<Row, Size>(), repeats = List<Repeat>()
+  for at in 0..(rung.size - 1) {
+    invariant every row, first in first_rung { first < at and rung[first] == row }
+
+    if first_rung.get(rung[at]) is some(first) {
+      repeats.push(Repeat { at, first })
+    } else {
+      first_rung[rung[at]] = at
+    }
+  }
+
+  repeats
+}
