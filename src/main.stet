@@ -5,7 +5,7 @@ import system
 import ./changes { Stage }
 import ./notation
 import ./report
-import ./rows { Row }
+import ./rows { Bell, Row }
 import ./touches
 import ./truth
 
@@ -16,15 +16,16 @@ type Command =
 data Ring {
   bells: Stage?,  // how many bells, if not the fewest that the notation needs
   start: Text?,   // the opening row, if not rounds
+  path: Text?,    // the bell to follow, if not the highest numbered
   only: Part?,    // print just one part
 }
 
-type Part = rows | truth
+type Part = rows | path | truth
 
 Command is cli.Cli
 
 Ring is cli.Cli {
-  bells as "-n --bells N", start as "--start ROW", only as "--only"
+  bells as "-n --bells N", start as "--start ROW", path as "-p --path BELL", only as "--only"
 }
 
 // What the user gave can't be used.
@@ -42,21 +43,45 @@ fn opening_row(options: Ring, fewest_bells: Stage) -> Row {
   row
 }
 
+// Takes a bell's number, such as 11, or its symbol, such as E.
+fn followed_bell(name: Text?, stage: Stage) -> Bell {
+  given = name else return Bell(stage - 1)
+  for bell in 0..stage {
+    if given == "{bell + 1}" or given.upper_ascii() == changes.symbols[bell..bell + 1] {
+      return Bell(bell)
+    }
+  }
+
+  fail BadInput {
+    message: "--path: there's no bell '{given}' on {stage.with_noun("bell", "bells")}",
+  }
+}
+
 // Returns the exit code, which is 0 for a true touch and 1 for a false one.
 fn ring(text: Str, options: Ring) -> u8 {
   method = notation.parse(text) catch e { fail BadInput { message: "notation: {e}" } }
   opening = opening_row(options, method.fewest_bells())
   lead = method.expand(opening.stage()) catch e { fail BadInput { message: "notation: {e}" } }
+  bell = followed_bell(options.path, opening.stage())
+
   rung = touches.ring(opening, lead)
   repeats = truth.find_repeats(rung)
-  io.with_stdout(add => {
-    if options.only is none | some(:rows) { report.print_rows(rung, line => add("{line}\n")) }
-    if options.only is none | some(:truth) {
-      report.print_truth(rung, repeats, line => add("{line}\n"))
+  print_lines(print => match options.only {
+    some(:rows) => report.print_rows(rung, print)
+    some(:path) => report.print_path(rung, lead.size, bell, print)
+    some(:truth) => report.print_truth(rung, repeats, print)
+    none => {
+      report.print_table(rung, lead, repeats, bell, print)
+      print("")
+      report.print_truth(rung, repeats, print)
     }
   })
 
   if repeats.is_empty() { 0 } else { 1 }
+}
+
+fn print_lines(fill: fn(fn(Str) fails io.Error) fails io.Error) {
+  io.with_stdout(add => fill(line => add("{line}\n")))
 }
 
 fn run(command: Command) -> u8 {

@@ -35,6 +35,35 @@ test "ring gives a verdict, and exits with 1 if it's false" with scenarios {
   })
 }
 
+test "ring prints the rows, a path and the repeats side by side" with scenarios {
+  table_text = """
+    0      1234  . 2 . .
+    1  x   2143  2 . . .
+    2  14  2413  2 . . .
+    3  14  2143  2 . . .  repeats row 1
+    4  x   1234  . 2 . .  end of lead 1
+
+    Row 3 repeats row 1: 2143
+    False: 4 changes on 4 bells, with 1 repeat.
+
+    """
+  with_tool(() => {
+    expect run_command("ring x14.14x --path 2")
+      == CommandResult { exit_code: 1, stdout: table_text }
+  })
+}
+
+test "a path is printed a lead at a time" with scenarios {
+  with_tool(() => {
+    expect run_command("ring x14x14,12 --only path").stdout
+      == "4 3 2 1 1 2 3 4 3\n3 4 4 3 2 1 1 2 2\n2 1 1 2 3 4 4 3 4\n"
+    expect run_command("ring xx14 --only path").stdout == "4 3 4\n"
+    expect run_command("ring x -n 12 --only path -p e").stdout == "11 12\n12 11\n"
+    expect run_command("ring x -n 12 --only path -p 10").stdout == "10 9\n9 10\n"
+    expect run_command("ring x14 -p 5") == refuses("--path: there's no bell '5' on 4 bells")
+  })
+}
+
 test "ring says what's wrong with its input" with scenarios {
   with_tool(() => {
     expect run_command("ring x18 -n 6") == refuses("notation: there's no place 8 on 6 bells")

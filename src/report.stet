@@ -1,6 +1,46 @@
 // What the ring command prints.
-import ./rows { Row }
+import ./changes { Change, symbols }
+import ./rows { Bell, Row }
 import ./truth { Repeat }
+
+// Prints each row's number, the change that made it, the row, a drawing of the bell's place in it,
+// and any remarks.
+pub fn print_table<E>(
+  rung: [Row],
+  lead: [Change],
+  repeats: [Repeat],
+  bell: Bell,
+  print: fn(Str) fails E,
+) {
+  number_width = "{rung.size - 1}".size
+  change_width = lead.map(change => "{change}".size).max() else panic("a lead has changes")
+  first_rung = Map.of(repeats, repeat => (repeat.at, repeat.first))
+  for at, row in rung {
+    change = if at == 0 { "" } else { "{lead[(at - 1) % lead.size]}" }
+    var remarks = List<Text>()
+    if at > 0 and at % lead.size == 0 { remarks.push("end of lead {at / lead.size}") }
+    if first_rung.get(at) is some(first) { remarks.push("repeats row {first}") }
+
+    number = "{at}".pad_start(number_width)
+    line = "{number}  {change.pad_end(change_width)}  {row}  {draw_place(row, bell)}  {remarks.join(", ")}"
+    print(line.trim_end())
+  }
+}
+
+// Shows one bell in a row, with a dot for each of the others.
+fn draw_place(row: Row, bell: Bell) -> Text {
+  row.bells.map(each => if each == bell { "{Char(symbols[bell])}" } else { "." }).join(" ")
+}
+
+// Prints the places that the bell rings in, with a line for each lead. Each line begins with the
+// place that the one before it ended in.
+pub fn print_path<E>(rung: [Row], lead_size: Size, bell: Bell, print: fn(Str) fails E) {
+  last = rung.size - 1
+  for from in 0..last by lead_size {
+    rows_of_lead = rung[from..min(from + lead_size, last) + 1]
+    print(rows_of_lead.map(row => "{row.place_of(bell) + 1}").join(" "))
+  }
+}
 
 pub fn print_rows<E>(rung: [Row], print: fn(Str) fails E) {
   for row in rung { print("{row}") }

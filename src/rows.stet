@@ -1,5 +1,5 @@
 // A row is the order in which the bells ring once each.
-import ./changes { Change, Stage, max_bells, symbols }
+import ./changes { Change, Place, Stage, max_bells, symbols }
 
 // A bell's number, counted from 0.
 pub type Bell = u8 where it < max_bells
@@ -69,6 +69,15 @@ fn lowest_missing(bells: [Bell]) -> Bell {
 }
 
 pub fn Row.stage(self) -> Stage { @bells.size }
+
+pub fn Row.place_of(self, bell: Bell) -> Place {
+  require bell < @bells.size
+  claim @bells[result] == bell
+  claim never panics
+
+  proof no_bell_is_missing(self)
+  @bells.find(bell) else panic("every row has each bell")
+}
 
 pub fn Row.after(self, change: Change) -> Row {
   require change.moves.size == @bells.size
