@@ -2,7 +2,8 @@
 import cli
 import io
 import system
-import ./changes { Stage }
+import ./changes { Change, Stage }
+import ./compositions { Call, Composition }
 import ./notation
 import ./report
 import ./rows { Bell, Row }
@@ -14,10 +15,12 @@ type Command =
   | ring(notation: cli.AnyText, Ring)  // ring notation such as x16x16x16,12 until it comes round
 
 data Ring {
-  bells: Stage?,  // how many bells, if not the fewest that the notation needs
-  start: Text?,   // the opening row, if not rounds
-  path: Text?,    // the bell to follow, if not the highest numbered
-  only: Part?,    // print just one part
+  bells: Stage?,              // how many bells, if not the fewest that the notation needs
+  start: Text?,               // the opening row, if not rounds
+  calls: List<(Text, Text)>,  // define a call for the lead end, as b=14, or for change 3, as b=14@3
+  calling: Text?,             // a letter for each lead, with p for plain, as ppb. It repeats
+  path: Text?,                // the bell to follow, if not the highest numbered
+  only: Part?,                // print just one part
 }
 
 type Part = rows | path | truth
@@ -25,7 +28,12 @@ type Part = rows | path | truth
 Command is cli.Cli
 
 Ring is cli.Cli {
-  bells as "-n --bells N", start as "--start ROW", path as "-p --path BELL", only as "--only"
+  bells as "-n --bells N",
+  start as "--start ROW",
+  calls as "--call LETTER=NOTATION",
+  calling as "--calling LETTERS",
+  path as "-p --path BELL",
+  only as "--only"
 }
 
 // What the user gave can't be used.
@@ -41,6 +49,27 @@ fn opening_row(options: Ring, fewest_bells: Stage) -> Row {
   }
 
   row
+}
+
+fn compose(options: Ring, lead: [Change], stage: Stage) -> Composition {
+  var calls = List<Call>()
+  for (name, definition) in options.calls {
+    calls.push(Call.parse(name, definition, lead.size, stage) catch e {
+      fail BadInput { message: "--call {name}: {e}" }
+    })
+  }
+
+  if options.calling is some(letters) {
+    return Composition.called(lead, calls, letters) catch e {
+      fail BadInput { message: "--calling: {e}" }
+    }
+  }
+
+  if not calls.is_empty() {
+    fail BadInput { message: "--call needs --calling, to say which leads have the call" }
+  }
+
+  Composition.plain_course(lead)
 }
 
 // Takes a bell's number, such as 11, or its symbol, such as E.
@@ -62,16 +91,17 @@ fn ring(text: Str, options: Ring) -> u8 {
   method = notation.parse(text) catch e { fail BadInput { message: "notation: {e}" } }
   opening = opening_row(options, method.fewest_bells())
   lead = method.expand(opening.stage()) catch e { fail BadInput { message: "notation: {e}" } }
+  composition = compose(options, lead, opening.stage())
   bell = followed_bell(options.path, opening.stage())
 
-  rung = touches.ring(opening, lead)
+  rung = touches.ring(opening, composition)
   repeats = truth.find_repeats(rung)
   print_lines(print => match options.only {
     some(:rows) => report.print_rows(rung, print)
     some(:path) => report.print_path(rung, lead.size, bell, print)
     some(:truth) => report.print_truth(rung, repeats, print)
     none => {
-      report.print_table(rung, lead, repeats, bell, print)
+      report.print_table(rung, composition, repeats, bell, print)
       print("")
       report.print_truth(rung, repeats, print)
     }

@@ -64,6 +64,39 @@ test "a path is printed a lead at a time" with scenarios {
   })
 }
 
+test "calls are rung, and marked where they begin" with scenarios {
+  table_text = """
+    0       123  . . 3
+    1  3    213  . . 3
+    2  1    231  . 3 .  end of lead 1
+    3  123  231  . 3 .  call s, repeats row 2
+    4  1    213  . . 3  end of lead 2, repeats row 1
+    5  3    123  . . 3
+
+    Row 3 repeats row 2: 231
+    Row 4 repeats row 1: 213
+    False: 5 changes on 3 bells, with 2 repeats.
+
+    """
+  with_tool(() => {
+    expect run_command("ring 3.1 --call s=123@1 --calling ps")
+      == CommandResult { exit_code: 1, stdout: table_text }
+    expect run_command("ring 5.1.5.1.5,125 --call b=145 --calling pppb --only truth")
+      == CommandResult { stdout: "True: 120 changes on 5 bells, and no row repeats.\n" }
+  })
+}
+
+test "ring says what's wrong with a call" with scenarios {
+  with_tool(() => {
+    expect run_command("ring x16 --call b=14")
+      == refuses("--call needs --calling, to say which leads have the call")
+    expect run_command("ring x16 --call b=18 --calling b")
+      == refuses("--call b: there's no place 8 on 6 bells")
+    expect run_command("ring x16 --calling pb")
+      == refuses("--calling: 'b' is neither p, for a plain lead, nor a call that --call defines")
+  })
+}
+
 test "ring says what's wrong with its input" with scenarios {
   with_tool(() => {
     expect run_command("ring x18 -n 6") == refuses("notation: there's no place 8 on 6 bells")

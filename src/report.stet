@@ -1,5 +1,6 @@
 // What the ring command prints.
-import ./changes { Change, symbols }
+import ./changes { symbols }
+import ./compositions { Composition }
 import ./rows { Bell, Row }
 import ./truth { Repeat }
 
@@ -7,18 +8,24 @@ import ./truth { Repeat }
 // and any remarks.
 pub fn print_table<E>(
   rung: [Row],
-  lead: [Change],
+  composition: Composition,
   repeats: [Repeat],
   bell: Bell,
   print: fn(Str) fails E,
 ) {
+  lead_size = composition.lead.size
   number_width = "{rung.size - 1}".size
-  change_width = lead.map(change => "{change}".size).max() else panic("a lead has changes")
+  var change_width = 0
+  for done in 0..(rung.size - 1) {
+    change_width = max(change_width, "{composition.change(done)}".size)
+  }
+
   first_rung = Map.of(repeats, repeat => (repeat.at, repeat.first))
   for at, row in rung {
-    change = if at == 0 { "" } else { "{lead[(at - 1) % lead.size]}" }
+    change = if at == 0 { "" } else { "{composition.change(at - 1)}" }
     var remarks = List<Text>()
-    if at > 0 and at % lead.size == 0 { remarks.push("end of lead {at / lead.size}") }
+    if at > 0 and composition.call_made(at - 1) is some(name) { remarks.push("call {name}") }
+    if at > 0 and at % lead_size == 0 { remarks.push("end of lead {at / lead_size}") }
     if first_rung.get(at) is some(first) { remarks.push("repeats row {first}") }
 
     number = "{at}".pad_start(number_width)

@@ -1,24 +1,32 @@
 // A touch is a piece of ringing that ends with the row that it opened with.
-import ./changes { Change }
+import ./compositions { Composition }
 import ./rows { Row }
 
-// Rings the changes over and over, until the opening row returns. The result has that row at both
+// Rings until the calling is done and the opening row returns. The result has that row at both
 // ends.
-pub fn ring(opening: Row, cycle: [Change]) -> List<Row> {
-  require cycle.size > 0, cycle.all(change => change.moves.size == opening.bells.size)
+pub fn ring(opening: Row, composition: Composition) -> List<Row> {
+  require composition.stage() == opening.stage()
   claim result.size >= 2 and result[0] == opening and result[result.size - 1] == opening
   claim every row in result { row.bells.size == opening.bells.size }
   claim every at in 1..result.size {
-    result[at] == result[at - 1].after(cycle[(at - 1) % cycle.size])
+    result[at] == result[at - 1].after(composition.change(at - 1))
   }
 
-  claim every at in 1..(result.size - 1) { result[at] != opening }
+  // It stops at the first return that it may stop at.
+  claim result.size > composition.fewest_changes()
+  claim every at in composition.fewest_changes()..(result.size - 1) { result[at] != opening }
 
-  // This ends, because one cycle is a permutation, and repeating any permutation undoes it.
+  // No call is left unrung.
+  claim every lead, called in composition.calling {
+    if called is some(call) { lead * composition.lead.size + call.from < result.size - 1 }
+  }
+
+  // This ends, because once through the calling is a permutation, and repeating one undoes it.
+  fewest_changes = composition.fewest_changes()
   var rung: List<Row> = [opening]
   loop {
-    latest = rung.size - 1
-    rung.push(rung[latest].after(cycle[latest % cycle.size]))
-    if rung[latest + 1] == opening { return rung }
+    done = rung.size - 1
+    rung.push(rung[done].after(composition.change(done)))
+    if done + 1 >= fewest_changes and rung[done + 1] == opening { return rung }
   }
 }

@@ -1,8 +1,10 @@
+import ./compositions { Call }
 import ./notation
 
 fn course(method: Str, opening: Str) -> List<Text> {
   row = Row.parse(opening)
-  ring(row, notation.parse(method).expand(row.stage())).map(each => "{each}")
+  lead = notation.parse(method).expand(row.stage())
+  ring(row, Composition.plain_course(lead)).map(each => "{each}")
 }
 
 test "plain courses have their well-known lengths" {
@@ -15,4 +17,26 @@ test "plain courses have their well-known lengths" {
 test "ringing stops at the opening row, even partway through a lead" {
   expect course("3.1", "321") == ["321", "231", "213", "123", "132", "312", "321"]
   expect course("xx14", "1234") == ["1234", "2143", "1234"]
+}
+
+fn touch_length(method: Str, bob: Str, single: Str, calling: Str) -> Size {
+  written = notation.parse(method)
+  stage = written.fewest_bells()
+  lead = written.expand(stage)
+  calls = [Call.parse("b", bob, lead.size, stage), Call.parse("s", single, lead.size, stage)]
+  ring(Row.rounds(stage), Composition.called(lead, calls, calling)).size - 1
+}
+
+test "well-known touches have their lengths" {
+  expect touch_length("5.1.5.1.5,125", "145", "123", "pppb") == 120  // Plain Bob Doubles
+  expect touch_length("x16x16x16,12", "14", "1234", "b") == 36       // Plain Bob Minor
+  expect touch_length("3,1.5.1.5.1", "3.1", "3.123", "pb") == 60     // Grandsire Doubles
+}
+
+test "an early return doesn't cut the calling short" {
+  // The plain course comes round after three leads, with the bob still to come.
+  expect touch_length("x14x14,12", "14", "1234", "pppb") == 32
+
+  // The opening row is back two changes into the lead, but the call is at its end.
+  expect touch_length("xx14", "12", "12", "b") == 6
 }

@@ -1,0 +1,131 @@
+// A composition says which change comes when: one lead is rung over and over, and a calling says
+// which leads have a call.
+import ./changes { Change, Stage }
+import ./notation { NotationError }
+
+// A call's changes are rung in place of as many of the lead's, from the position `from`.
+pub data Call { name: Char, from: Size, changes: List<Change> } where changes.size > 0
+
+// The calling has an item for each lead, which is none for a plain one. It starts again when it
+// runs out.
+pub data Composition { lead: List<Change>, calling: List<Call?> }
+  where lead.size > 0,
+    calling.size > 0,
+    lead.all(change => change.moves.size == lead[0].moves.size),
+    calling.all(called => if called is some(call) { call.fits(lead) } else { true })
+
+fn Call.fits(self, lead: [Change]) -> Bool {
+  @from <= lead.size - @changes.size
+    and @changes.all(change => change.moves.size == lead[0].moves.size)
+}
+
+pub fn Composition.plain_course(lead: [Change]) -> Composition {
+  Composition { lead, calling: [none] }
+}
+
+pub fn Composition.stage(self) -> Stage { @lead[0].moves.size }
+
+// Returns the change that's rung after `rung` others.
+pub fn Composition.change(self, rung: Size) -> read Change {
+  spec position = rung % @lead.size
+
+  claim result.moves.size == @stage()
+
+  // A call changes nothing outside its own lead, or its own part of that lead.
+  claim match @calling[rung / @lead.size % @calling.size] {
+    some(call) if call.from <= position < call.from + call.changes.size =>
+      result == call.changes[position - call.from]
+    else => result == @lead[position]
+  }
+
+  in_lead = rung % @lead.size
+  if @call_in_lead(rung) is some(call) and call.changes.get(in_lead - call.from) is some(change) {
+    return change
+  }
+
+  @lead[in_lead]
+}
+
+// Returns the name of the call, if any, that begins after `rung` changes.
+pub fn Composition.call_made(self, rung: Size) -> Char? {
+  call = try @call_in_lead(rung)
+  if call.from == rung % @lead.size { call.name } else { none }
+}
+
+fn Composition.call_in_lead(self, rung: Size) -> read Call? {
+  @calling[rung / @lead.size % @calling.size]
+}
+
+// A touch can't end until the calling's last lead has begun, and so has that lead's call.
+pub fn Composition.fewest_changes(self) -> Size {
+  last = @calling.size - 1
+  last * @lead.size + (@calling[last]?.from else 0) + 1
+}
+
+pub type CallError =
+  | bad_name
+  | bad_notation(NotationError)
+  | bad_position(lead_size: Size)
+  | runs_past_lead
+  | defined_twice(Char)
+  | undefined(Char)
+  | no_leads
+
+pub CallError is Shown {
+  fn text(self) -> Text {
+    match self {
+      :bad_name => "a call's name is one letter, other than p"
+      :bad_notation(reason) => "{reason}"
+      :bad_position(lead_size) =>
+        "@ needs the number of a change in the lead, from 1 to {lead_size}"
+      :runs_past_lead => "its changes don't fit in the lead"
+      :defined_twice(name) => "call '{name}' is defined twice"
+      :undefined(name) => "'{name}' is neither p, for a plain lead, nor a call that --call defines"
+      :no_leads => "there are no leads"
+    }
+  }
+}
+
+const plain_lead: Char = 'p'
+
+// Reads a definition such as 3.1, which replaces the last changes of a lead, or 567@3, which
+// replaces them from the third.
+pub fn Call.parse(name: Str, definition: Str, lead_size: Size, stage: Stage) -> Call {
+  claim if succeeds { result.from + result.changes.size <= lead_size }
+
+  [letter] = name.lower_ascii().char_list() else fail CallError.bad_name
+  if letter is not 'a'..='z' or letter == plain_lead { fail CallError.bad_name }
+
+  (text, position) = definition.cut('@')
+  substitutes = notation.parse(text).expand(stage) catch e { fail CallError.bad_notation(e) }
+  last_start = Size.of(lead_size - substitutes.size) else fail CallError.runs_past_lead
+  from = if position is some(number) { parse_position(number, lead_size) } else { last_start }
+  if from > last_start { fail CallError.runs_past_lead }
+  Call { name: letter, from, changes: substitutes }
+}
+
+fn parse_position(text: Str, lead_size: Size) -> Size {
+  if text.to_int() is some(number) and 1 <= number <= lead_size { return number - 1 }
+  fail CallError.bad_position(lead_size)
+}
+
+// Reads a calling such as ppb, which has a letter for each lead.
+pub fn Composition.called(lead: [Change], calls: [Call], letters: Str) -> Composition {
+  var by_name = Map<Char, Call>(), calling = List<Call?>()
+  for call in calls {
+    if by_name.has(call.name) { fail CallError.defined_twice(call.name) }
+    by_name[call.name] = call
+  }
+
+  for letter in letters.lower_ascii().chars {
+    if letter == plain_lead {
+      calling.push(none)
+    } else if not letter.is_space() {
+      call = by_name.get(letter) else fail CallError.undefined(letter)
+      calling.push(call)
+    }
+  }
+
+  if calling.is_empty() { fail CallError.no_leads }
+  Composition { lead, calling }
+}
