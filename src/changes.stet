@@ -24,13 +24,25 @@ pub table Move | step: Int {
 
 pub type Change { pub readonly moves: List<Move> }
   claim 1 <= @moves.size <= max_bells
-  // Bells move only in neighboring pairs.
-  claim every place, move in @moves {
-    if move is :up { place + 1 < @moves.size and @moves[place + 1] is :down }
+  claim is_paired(@moves)
+
+// Bells move only in neighboring pairs.
+pub spec fn is_paired(moves: [Move]) -> Bool {
+  every place, move in moves {
+    match move {
+      :up => place + 1 < moves.size and moves[place + 1] is :down
+      :down => place > 0 and moves[place - 1] is :up
+      :stay => true
+    }
   }
-  claim every place, move in @moves {
-    if move is :down { place > 0 and @moves[place - 1] is :up }
-  }
+}
+
+pub fn Change.from_moves(take moves: List<Move>) -> Change {
+  proved require 1 <= moves.size <= max_bells, is_paired(moves)
+  claim result.moves == old moves
+
+  Change { moves }
+}
 
 // The bell in this place is between two that stay, and has nobody to swap with.
 pub data Unpaired { place: Place }

@@ -1,5 +1,5 @@
 // A row is the order in which the bells ring once each.
-import ./changes { Change, Place, Stage, max_bells, symbols }
+import ./changes { Change, Move, Place, Stage, max_bells, symbols }
 
 // A bell's number, counted from 0.
 pub type Bell = u8 where it < max_bells
@@ -94,6 +94,38 @@ pub fn Row.after(self, change: Change) -> Row {
   }
 
   Row { bells: List.filled_by(@bells.size, place => @bells[place + change.moves[place].step]) }
+}
+
+// This bell moves more than one place.
+pub data Jump { bell: Bell }
+
+// Returns the change that leads from this row to the next.
+pub fn Row.change_to(self, next: Row) -> Change {
+  require next.bells.size == @bells.size
+  claim if succeeds { result.moves.size == @bells.size and @after(result) == next }
+
+  // Rows are refused only for a bell that does move more than one place.
+  claim if fails Jump { bell } {
+    bell < @bells.size and (next.place_of(bell) - @place_of(bell)).abs() > 1
+  }
+
+  var moves = List<Move>()
+  while moves.size < @bells.size {
+    invariant every done, move in moves { next.bells[done] == @bells[done + move.step] }
+
+    place = moves.size
+    if next.bells[place] == @bells[place] {
+      moves.push(:stay)
+      continue
+    }
+
+    // The places before this one are settled, so its bell can only have swapped with the next.
+    if next.bells.get(place + 1) != @bells[place] { fail Jump { bell: @bells[place] } }
+    if next.bells[place] != @bells[place + 1] { fail Jump { bell: next.bells[place] } }
+    moves.extend([:up, :down])
+  }
+
+  Change.from_moves(moves)
 }
 
 pub Row is Shown {
