@@ -116,3 +116,47 @@ pub fn Notation.fewest_bells(self) -> Stage {
   // At the most bells, there's no symbol left for one more.
   if has_cross and stage < changes.max_bells { stage.round_up(2) } else { stage }
 }
+
+// Writes a lead, with a comma if it's two mirrored sections.
+pub fn write(lead: [Change]) -> Text {
+  (first, second) = mirrored_sections(lead) else return write_changes(lead)
+  "{write_changes(first)},{write_changes(second)}"
+}
+
+fn write_changes(section: [Change]) -> Text {
+  var text = ""
+  for at, change in section {
+    if at > 0 and not change.is_cross() and not section[at - 1].is_cross() { text.push('.') }
+    text.add("{change}")
+  }
+
+  text
+}
+
+// Returns two sections that make the lead when they're mirrored, if that's any shorter.
+fn mirrored_sections(lead: [Change]) -> ([Change], [Change])? {
+  claim if result is some((first, second)) {
+    first.size > 0 and second.size > 0 and mirrored(first) + mirrored(second) == lead
+  }
+
+  // A mirrored section has an odd number of changes, so two have an even number.
+  if lead.size <= 2 or lead.size % 2 == 1 { return none }
+  for pivot in reverse 0..(lead.size / 2) {
+    (front, back) = (lead[..2 * pivot + 1], lead[2 * pivot + 1..])
+    if is_palindrome(back) and is_palindrome(front) {
+      return (front[..pivot + 1], back[..back.size / 2 + 1])
+    }
+  }
+
+  none
+}
+
+fn is_palindrome(section: [Change]) -> Bool {
+  claim result == every at in 0..section.size { section[at] == section[section.size - 1 - at] }
+
+  for at in 0..(section.size / 2) {
+    if section[at] != section[section.size - 1 - at] { return false }
+  }
+
+  true
+}

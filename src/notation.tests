@@ -42,3 +42,23 @@ test "any text is expanded or refused" (text: Text, stage: Stage) {
   lead = parse(text).expand(stage) catch _ { return }
   expect lead.size > 0 and lead.all(change => change.moves.size == stage)
 }
+
+fn rewritten(text: Str, stage: Stage) -> Text { write(parse(text).expand(stage)) }
+
+test "a lead is written with a comma if it's symmetric, and with dots only where they're needed" {
+  expect rewritten("x1x1x1x1x1x2", 6) == "x16x16x16,12"
+  expect rewritten("3.1.5.1.5.1.5.1.5.1", 5) == "3,1.5.1.5.1"
+  expect rewritten("x.14.x.12.34.12", 4) == "x14,12.34"
+  expect rewritten("x.16", 6) == "x16"
+  expect rewritten("x.14.12.34.x", 4) == "x14.12.34x"
+}
+
+test "every short lead of three kinds of change is read back as it was written" {
+  kinds = parse("x14.12").expand(4)
+  for size in 1..=8 {
+    for number in 0..Int(3).pow(size) {
+      lead = List.filled_by(size, at => kinds[number / Int(3).pow(at) % 3])
+      expect parse(write(lead)).expand(4) == lead
+    }
+  }
+}
