@@ -5,14 +5,17 @@ import system
 import ./changes { Change, Stage }
 import ./compositions { Call, Composition }
 import ./notation
+import ./recovery
 import ./report
 import ./rows { Bell, Row }
 import ./touches
 import ./truth
 
-// Expands change ringing's place notation into rows.
+// Expands change ringing's place notation into rows, and compresses rows into notation.
 type Command =
   | ring(notation: cli.AnyText, Ring)  // ring notation such as x16x16x16,12 until it comes round
+  // recover notation from a row on each line of a file or standard input
+  | compress(file: cli.FileOrDash?)
 
 data Ring {
   bells: Stage?,              // how many bells, if not the fewest that the notation needs
@@ -35,6 +38,8 @@ Ring is cli.Cli {
   path as "-p --path BELL",
   only as "--only"
 }
+
+const byte_order_mark = "\u{feff}"
 
 // What the user gave can't be used.
 type BadInput { message: Text }
@@ -110,6 +115,19 @@ fn ring(text: Str, options: Ring) -> u8 {
   if repeats.is_empty() { 0 } else { 1 }
 }
 
+fn compress(file: cli.FileOrDash?) {
+  input = io.reader_or_stdin(file?.path()).read_all() catch e { fail BadInput { message: "{e}" } }
+  text = input.utf8() else fail BadInput { message: "the rows aren't UTF-8 text" }
+  recovered = recovery.recover(text.trim_prefix(byte_order_mark)) catch e {
+    fail BadInput { message: "{e}" }
+  }
+
+  print_lines(print => print(recovered.arguments))
+  if recovered.early_return is some(line) {
+    Log.line("bells: note: the opening row returns on line {line}, so ring would stop there")
+  }
+}
+
 fn print_lines(fill: fn(fn(Str) fails io.Error) fails io.Error) {
   io.with_stdout(add => fill(line => add("{line}\n")))
 }
@@ -117,6 +135,10 @@ fn print_lines(fill: fn(fn(Str) fails io.Error) fails io.Error) {
 fn run(command: Command) -> u8 {
   match command {
     :ring(text, options) => ring(text.text(), options)
+    :compress(file) => {
+      compress(file)
+      0
+    }
   }
 }
 

@@ -1,5 +1,5 @@
 // These tests run the real main on a simulated machine.
-import server/scenarios { CommandResult, run_command, start_command }
+import server/scenarios { CommandResult, run_command, start_command, write_file }
 
 fn with_tool(scene: fn()) { scenarios.run(main, autostart: false, scene) }
 
@@ -110,6 +110,35 @@ test "ring says what's wrong with its input" with scenarios {
       == refuses("--start has 4 bells, but --bells is 6")
     expect run_command("ring x -n 0").exit_code == 2
     expect run_command("ring x -n 34").exit_code == 2
+  })
+}
+
+test "compress recovers well-known methods from their rows" with scenarios {
+  method = each(
+    "x16x16x16,12",
+    "3,1.5.1.5.1",
+    "3.1.5.3.1.3,1",
+    "x38x14x1258x36x14x58x16x78,12",
+    "x1Tx14,12",
+  )
+  with_tool(() => {
+    rows = run_command("ring {method} --only rows").stdout
+    expect run_command("compress", input: rows) == CommandResult { stdout: "{method}\n" }
+  })
+}
+
+test "compress reads a file, and says what's wrong with it" with scenarios {
+  with_tool(() => {
+    write_file("rows", "\u{feff}1234\n2143\n2413\n")
+    expect run_command("compress rows") == CommandResult { stdout: "x14\n" }
+    expect run_command("compress missing") == refuses("\"missing\": no such file or folder")
+    expect run_command("compress -", input: "123\n312")
+      == refuses("line 2: bell 3 moves more than one place")
+    expect run_command("compress", input: [0xff]) == refuses("the rows aren't UTF-8 text")
+    expect run_command("compress", input: "12\n21\n12\n21") == CommandResult {
+      stdout: "x\n",
+      stderr: "bells: note: the opening row returns on line 3, so ring would stop there\n",
+    }
   })
 }
 
