@@ -141,7 +141,12 @@ fn mirrored_sections(lead: [Change]) -> ([Change], [Change])? {
 
   // A mirrored section has an odd number of changes, so two have an even number.
   if lead.size <= 2 or lead.size % 2 == 1 { return none }
+
+  // Reversing two palindromes only swaps them, so the comma can only be where that rotation starts.
+  // Trying every pivot would take quadratic time on a long lead that's nearly symmetric.
+  could_split = find_rotations(lead, lead.reversed())
   for pivot in reverse 0..(lead.size / 2) {
+    if not could_split[2 * pivot + 1] { continue }
     (front, back) = (lead[..2 * pivot + 1], lead[2 * pivot + 1..])
     if is_palindrome(back) and is_palindrome(front) {
       return (front[..pivot + 1], back[..back.size / 2 + 1])
@@ -149,6 +154,36 @@ fn mirrored_sections(lead: [Change]) -> ([Change], [Change])? {
   }
 
   none
+}
+
+// Says for each position whether the lead, read round from there, is `wanted`. This is the
+// Knuth-Morris-Pratt search.
+fn find_rotations(lead: [Change], wanted: [Change]) -> List<Bool> {
+  require lead.size == wanted.size, lead.size > 0
+
+  // A match of n changes that can't be extended falls back to one of fallback[n].
+  var fallback = List.filled(wanted.size + 1, 0)
+  for at in 1..wanted.size {
+    fallback[at + 1] = extend_match(wanted, fallback, fallback[at], wanted[at])
+  }
+
+  var starts = List.filled(lead.size, false), matched = 0
+  for at in 0..(2 * lead.size - 1) {
+    matched = extend_match(wanted, fallback, matched, lead[at % lead.size])
+    if matched == wanted.size { starts[at + 1 - matched] = true }
+  }
+
+  starts
+}
+
+fn extend_match(wanted: [Change], fallback: [Int], matched: Size, next: Change) -> Size {
+  var size = matched
+  while size == wanted.size or wanted[size] != next {
+    if size == 0 { return 0 }
+    size = fallback[size]
+  }
+
+  size + 1
 }
 
 fn is_palindrome(section: [Change]) -> Bool {

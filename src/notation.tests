@@ -59,6 +59,11 @@ test "every short lead of three kinds of change is read back as it was written" 
     for number in 0..Int(3).pow(size) {
       lead = List.filled_by(size, at => kinds[number / Int(3).pow(at) % 3])
       expect parse(write(lead)).expand(4) == lead
+
+      is_symmetric = List
+        .filled_by(size / 2, pivot => 2 * pivot + 1)
+        .any(comma => { lead[..comma].reversed() + lead[comma..].reversed() == lead })
+      expect write(lead).has(',') == (is_symmetric and size > 2 and size % 2 == 0)
     }
   }
 }

@@ -1,0 +1,42 @@
+#!/bin/sh
+# Runs the built program, $PROGRAM, on long touches.
+set -eu
+
+# Prints all 40,320 rows on eight bells, by plain changes, and then rounds again.
+awk 'function hunt(row, bell,    place, size, at) {
+  if (bell > 8) { print row; return }
+  size = length(row)
+  is_falling[bell] = !is_falling[bell]
+  for (place = 0; place <= size; place++) {
+    at = is_falling[bell] ? size - place : place
+    hunt(substr(row, 1, at) bell substr(row, at + 1), bell + 1)
+  }
+}
+BEGIN { hunt("1", 2); print "12345678" }' > extent
+
+notation=$("$PROGRAM" compress extent)
+"$PROGRAM" ring "$notation" --only rows > rung
+cmp extent rung
+test "$("$PROGRAM" ring "$notation" --only truth)" = 'True: 40,320 changes on 8 bells, and no row repeats.'
+
+# On the most bells, a cycle of 31 and a swap of the other two come round after 62 leads.
+test "$("$PROGRAM" ring WYZ.1 --only truth)" = 'True: 124 changes on 33 bells, and no row repeats.'
+
+# A calling of 70,000 plain leads is 10,000 courses of Cambridge Major.
+calling=$(awk 'BEGIN { for (lead = 0; lead < 70000; lead++) printf "p" }')
+code=0
+"$PROGRAM" ring x38x14x1258x36x14x58x16x78,12 --calling "$calling" --only truth > verdict || code=$?
+test "$code" = 1
+test "$(tail -n 1 verdict)" = 'False: 2,240,000 changes on 8 bells, with 2,239,776 repeats.'
+
+# A million changes that are symmetric but for two. Trying each place for a comma takes minutes.
+awk 'function hunt(course, courses,    at) { for (at = 0; at < courses; at++) print course }
+BEGIN {
+  course = "2143\n2413\n4231\n4321\n3412\n3142\n1324\n1234"
+  print "1234"
+  hunt(course, 62500)
+  print "1243\n2143"
+  hunt("1234\n1324\n3142\n3412\n4321\n4231\n2413\n2143", 62500)
+}' > nearly_symmetric
+timeout 60 "$PROGRAM" compress nearly_symmetric > notation 2> note
+grep -q 'x14x14.12.34x14x14' notation
