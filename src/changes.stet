@@ -66,6 +66,12 @@ pub fn Change.from_places(named: [Place], stage: Stage) -> Change {
     }
   }
 
+  // The first is supplied only if an odd number of bells comes before the first named place. The
+  // pairing then leaves no choice about the last.
+  claim if succeeds and stage > 1 and not named.has(0) {
+    (result.moves[0] is :stay) == (named.size > 0 and named[0] % 2 == 1)
+  }
+
   var moves = List<Move>()
   if named.first() is some(first) and first % 2 == 1 { moves.push(:stay) }
   while moves.size < stage {
