@@ -19,4 +19,22 @@
 4. The ringing follows my notation and my calls, and stops when the opening row returns.
 5. A touch is called true only if no row repeats before the final return, and I'm told of every
    repeat.
-6. Notation that's recovered from my rows rings those rows again.
+6. Notation that's recovered from my rows rings those rows again, or I'm told where it would stop
+   short.
+
+## Other rules
+- The opening row is row 0. A repeat is reported against the first time that its row was rung.
+- A touch may come round partway through a lead.
+- The calling is done once its last lead has begun, and so has that lead's call, if it has one.
+- An inside place is never supplied, so `13` is refused on six bells. So are places out of order.
+- The number of bells comes from `--start`, `--bells` or the notation, and never from a call.
+- A call is named by one letter, in either case. It has to fit in one lead, and `--call` without
+  `--calling` is refused.
+- `--only` doesn't change the exit code, so a false touch exits with 1 even with `--only rows`.
+- `--path` takes a bell's number or its symbol, as in `11` or `E`. `--only path` prints numbers, and
+  each line begins with the place that the one before it ended in.
+- `compress` ignores blank lines, and spaces in a row. The rows needn't come round or be true.
+- `compress` writes outside places in full, and doesn't pick out calls: they become part of a longer
+  lead. It shortens the changes only if they're a whole number of leads.
+- If the opening row returns before the last row, `compress` says on standard error that `ring`
+  would stop there, and still exits with 0.
