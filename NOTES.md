@@ -27,6 +27,7 @@
 - A touch may come round partway through a lead.
 - The calling is done once its last lead has begun, and so has that lead's call, if it has one.
 - An inside place is never supplied, so `13` is refused on six bells. So are places out of order.
+- Notation that reads as an option, such as `--` for `xx` or `-h` for `xH`, has to follow a `--`.
 - The number of bells comes from `--start`, `--bells` or the notation, and never from a call.
 - A call is named by one letter, in either case. It has to fit in one lead, and `--call` without
   `--calling` is refused.

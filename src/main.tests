@@ -22,6 +22,15 @@ test "ring prints rows until the opening one returns" with scenarios {
   })
 }
 
+test "notation that reads as an option goes after --" with scenarios {
+  with_tool(() => {
+    expect run_command("ring --")
+      == refuses("too few arguments for NOTATION: expected 1 (see --help)")
+    expect run_command("ring --only rows -- --") == prints_rows("12 21 12")
+    expect run_command("ring -- -h") == run_command("ring xH")
+  })
+}
+
 test "ring gives a verdict, and exits with 1 if it's false" with scenarios {
   with_tool(() => {
     expect run_command("ring x16x16x16,12 --only truth")

@@ -1,25 +1,144 @@
 // Compares the command with a slow model that's written from the spec, and shares no code with it.
+// Here, bells and places are counted from 1.
+import random
 import server/scenarios { CommandResult, run_command }
 import ./main
 
-type Bells = Int where 2 <= it <= 7
+type Bells = Int where 1 <= it <= 33
 
-// The places that are written for one change, as bits. With none, it's an x.
-type Places = Int where 0 <= it < 128
+// On few bells, rows often repeat and touches often come round early.
+type FewBells = Int where 1 <= it <= 7
+
+// Chooses one of some things, by its remainder.
+type Pick = Int where 0 <= it < 100
+
+// Picks the places that are written for one change. With none, it's an x.
+type Places = List<Pick> where it.size <= 7
 type Section = List<Places> where 1 <= it.size <= 4
-type Calling = List<Bool> where 1 <= it.size <= 5
+type Sections = List<Section> where 1 <= it.size <= 3
+data DrawnCall { changes: Section, position: Pick? }
+type DrawnCalls = List<DrawnCall> where it.size <= 3
+type Calling = List<Pick> where 1 <= it.size <= 5
 
-fn named_places(bits: Places, bells: Bells) -> List<Int> {
-  List.filled_by(bells, at => at + 1).filter(place => (bits >> (place - 1)) % 2 == 1)
+table Spelling | cross: Str | between: Str | is_lower: Bool {
+  dotted       | ".x."      | "."          | false
+  terse        | "x"        | "."          | true
+  dashed       | "-"        | "."          | false
+  spaced       | " X "      | " "          | true
 }
 
-fn spell(section: [Places], bells: Bells) -> Text {
-  section
-    .map(bits => {
-      digits = named_places(bits, bells).map(place => "{place}").join("")
-      if digits.is_empty() { "x" } else { digits }
-    })
-    .join(".")
+// What's generated. `fit` makes a Request of it, for some number of bells.
+data Draw {
+  sections: Sections,
+  calls: DrawnCalls,
+  calling: Calling,
+  shuffle: List<Pick>?,
+  gives_bells: Bool,
+  path: Pick?,
+  spelling: Spelling,
+}
+
+// The places that are written for each of some changes.
+type Changes = List<List<Int>>
+
+data Call { letter: Text, changes: Changes, position: Int? }
+
+// What a ringer asks for.
+data Request {
+  sections: List<Changes>,
+  calls: List<Call>,
+  calling: List<Call?>,
+  start: List<Int>?,
+  bells: Int?,
+  path: Int?,
+}
+
+fn rounds(bells: Int) -> List<Int> { List.filled_by(bells, at => at + 1) }
+fn symbol(bell: Int) -> Text { "1234567890ETABCDFGHJKLMNPQRSUVWYZ"[bell - 1..bell] }
+fn spell(bells: [Int]) -> Text { bells.map(symbol).join("") }
+fn as_lines(lines: [Text]) -> Text { lines.join("\n") + "\n" }
+
+// Most sets of places are impossible, so `only_possible` drops each place that would make one so.
+fn Draw.fit(self, bells: Bells, only_possible: Bool) -> Request {
+  var request = Request {
+    sections: @sections.map(section => pick_changes(section, bells, only_possible)),
+    calls: [],
+    calling: [],
+    start: @shuffle.map(picks => shuffled(picks, bells)),
+    bells: if @gives_bells { bells } else { none },
+    path: none,
+  }
+
+  stage = request.opening().size
+  lead_size = request.lead().size
+  for at, call in @calls {
+    changes = pick_changes(call.changes.first_items(lead_size), stage, only_possible)
+    position = call.position.map(pick => pick % (lead_size - changes.size + 1) + 1)
+    request.calls.push(Call { letter: "sbx"[at..at + 1], changes, position })
+  }
+
+  calls = request.calls
+  request.calling = @calling.map(pick => copy calls.get(pick % (calls.size + 1)))
+  request.path = @path.map(pick => pick % stage + 1)
+  request
+}
+
+fn pick_changes(section: [Places], bells: Int, only_possible: Bool) -> Changes {
+  section.map(picks => {
+    var named = List<Int>()
+    for place in rounds(bells) {
+      if not picks.any(pick => pick % bells + 1 == place) { continue }
+      if only_possible and next_row(rounds(bells), named + [place]) is none { continue }
+      named.push(place)
+    }
+
+    named
+  })
+}
+
+fn shuffled(picks: [Pick], bells: Int) -> List<Int> {
+  var row = rounds(bells)
+  for at, pick in picks { row.swap(at % bells, pick % bells) }
+  row
+}
+
+fn Spelling.cased(self, text: Str) -> Text {
+  if @is_lower { text.lower_ascii() } else { text.upper_ascii() }
+}
+
+fn Spelling.notation(self, changes: Changes) -> Text {
+  var text = ""
+  for at, named in changes {
+    if at > 0 and named.size > 0 and changes[at - 1].size > 0 { text.add(@between) }
+    text.add(if named.is_empty() { @cross } else { @cased(spell(named)) })
+  }
+
+  text
+}
+
+fn Request.arguments(self, spelling: Spelling) -> Text {
+  var options = ""
+  if @bells is some(bells) { options.add(" -n {bells}") }
+  if @start is some(row) { options.add(" --start {spelling.cased(spell(row))}") }
+  if @path is some(bell) {
+    options.add(" -p {if spelling is :dotted { "{bell}" } else { spelling.cased(symbol(bell)) }}")
+  }
+
+  for call in @calls {
+    letter = if spelling is :spaced { call.letter.upper_ascii() } else { call.letter }
+    options.add(" --call {letter}='{spelling.notation(call.changes)}'")
+    if call.position is some(position) { options.add("@{position}") }
+  }
+
+  if @calls.size > 0 or @calling.size > 1 {
+    letters = @calling.map(call => "{call?.letter else "p"}")
+    gap = if spelling is :spaced { " " } else { "" }
+    options.add(" --calling '{spelling.cased(letters.join(gap))}'")
+  }
+
+  notation = @sections.map(section => spelling.notation(section)).join(",")
+  if notation == "--" { options.add(" --") }  // As in any command, the first -- ends the options.
+  "{options} '{notation}'"
 }
 
 // Returns none if the bells outside the still places can't all swap with a neighbor.
@@ -39,121 +158,192 @@ fn swap_pairs(row: [Int], still: [Int]) -> List<Int>? {
 }
 
 // Supplies as few outside places as will let the bells pair.
-fn next_row(row: [Int], bits: Places) -> List<Int>? {
-  named = named_places(bits, row.size)
+fn next_row(row: [Int], named: [Int]) -> List<Int>? {
   swap_pairs(row, named)
     else swap_pairs(row, named + [row.size])
     else swap_pairs(row, named + [1])
     else swap_pairs(row, named + [1, row.size])
 }
 
-fn mirror(section: [Places]) -> List<Places> { section + section.reversed()[1..] }
+fn Request.lead(self) -> Changes {
+  if @sections.size == 1 { return @sections[0] }
+  @sections.flat_map(section => section + section.reversed()[1..])
+}
 
-// The bob replaces the last change of each lead that's true in the calling. Returns none if a
-// change is impossible.
-fn model_rows(bells: Bells, lead: [Places], bob: Places, calling: [Bool]) -> List<Text>? {
-  rounds = List.filled_by(bells, at => at + 1)
-  for bits in lead + [bob] { _ = try next_row(rounds, bits) }
+fn Request.opening(self) -> List<Int> {
+  if @start is some(row) { return row }
+  lead = @lead()
+  highest = lead.flat_map(named => named).max() else 1
+  needs_partner = lead.any(named => named.is_empty()) and highest % 2 == 1 and highest < 33
+  rounds(@bells else if needs_partner { highest + 1 } else { highest })
+}
 
-  var rows: List<List<Int>> = [rounds], is_calling_done = false
+// A row, and the call, if any, that began with the change that made it.
+data Rung { row: List<Int>, call: Text? = none }
+
+// Returns none if a change is impossible.
+fn Request.touch(self) -> List<Rung>? {
+  opening = @opening()
+  for named in @lead() + @calls.flat_map(call => call.changes) { _ = try next_row(opening, named) }
+
+  var touch: List<Rung> = [Rung { row: opening }], is_calling_done = false
   loop {
-    for number, is_bob in calling {
-      for at, plain in lead {
-        is_called = is_bob and at == lead.size - 1
-        rows.push(try next_row(rows[rows.size - 1], if is_called { bob } else { plain }))
-        if number == calling.size - 1 and is_called == is_bob { is_calling_done = true }
-        if is_calling_done and rows[rows.size - 1] == rounds {
-          return rows.map(row => row.map(bell => "{bell}").join(""))
-        }
+    for number, called in @calling {
+      var lead = @lead(), first_called = 1
+      if called is some(call) {
+        first_called = call.position else (lead.size - call.changes.size + 1)
+        for at, named in call.changes { lead[first_called - 1 + at] = named }
+      }
+
+      for at, named in lead {
+        row = try next_row(touch[touch.size - 1].row, named)
+        touch.push(Rung { row, call: if at + 1 == first_called { called?.letter } else { none } })
+        if number == @calling.size - 1 and at + 1 == first_called { is_calling_done = true }
+        if is_calling_done and row == opening { return touch }
       }
     }
   }
 }
 
-fn model_repeats(rows: [Text]) -> List<Text> {
-  var lines = List<Text>()
-  for at in 0..(rows.size - 1) {
-    if rows[..at].find(rows[at]) is some(first) {
-      lines.push("Row {at} repeats row {first}: {rows[at]}")
-    }
-  }
-
-  lines
+// Gives for each row the one that it repeats, if any. The final return repeats none.
+fn model_repeats(rows: [Text]) -> List<Int?> {
+  List.filled_by(rows.size, at => if at < rows.size - 1 { rows[..at].find(rows[at]) } else { none })
 }
 
-fn check_touch(bells: Bells, first: Section, second: Section?, bob: Places, calling: Calling) {
-  var lead: List<Places> = first, method = spell(first, bells)
-  if second is some(other) {
-    lead = mirror(first) + mirror(other)
-    method += ",{spell(other, bells)}"
+fn counted(count: Int, noun: Str) -> Text {
+  "{count.with_commas()} {noun}{if count == 1 { "" } else { "s" }}"
+}
+
+fn model_truth(rows: [Text], repeats: [Int?]) -> Text {
+  var lines = List<Text>()
+  for at, repeated in repeats {
+    if repeated is some(first) { lines.push("Row {at} repeats row {first}: {rows[at]}") }
   }
 
-  letters = calling.map(is_bob => if is_bob { "b" } else { "p" }).join("")
-  command = "ring {method} -n {bells} --call b={spell([bob], bells)} --calling {letters}"
-  printed = run_command("{command} --only rows")
-  rows = model_rows(bells, lead, bob, calling) else {
+  length = "{counted(rows.size - 1, "change")} on {counted(rows[0].size, "bell")}"
+  if lines.is_empty() { return "True: {length}, and no row repeats.\n" }
+  as_lines(lines) + "False: {length}, with {counted(lines.size, "repeat")}.\n"
+}
+
+fn model_path(touch: [Rung], lead_size: Int, bell: Int) -> Text {
+  var text = ""
+  for at, rung in touch {
+    place = (rung.row.find(bell) else panic("each row has each bell")) + 1
+    text.add(if at == 0 { "{place}" } else { " {place}" })
+    if 0 < at < touch.size - 1 and at % lead_size == 0 { text.add("\n{place}") }
+  }
+
+  text + "\n"
+}
+
+// Names a change by the places in which two rows have the same bell.
+fn change_between(before: [Int], after: [Int]) -> Text {
+  still = rounds(before.size).filter(place => before[place - 1] == after[place - 1])
+  if still.is_empty() { "x" } else { spell(still) }
+}
+
+fn model_table(touch: [Rung], repeats: [Int?], lead_size: Int, bell: Int) -> Text {
+  var changes: List<Text> = [""], lines = List<Text>()
+  for at in 1..touch.size {
+    changes.push(change_between(touch[at - 1].row, touch[at].row))
+  }
+
+  width = changes.map(change => change.size).max() else 0
+  for at, rung in touch {
+    var remarks = List<Text>()
+    if rung.call is some(letter) { remarks.push("call {letter}") }
+    if at > 0 and at % lead_size == 0 { remarks.push("end of lead {at / lead_size}") }
+    if repeats[at] is some(first) { remarks.push("repeats row {first}") }
+
+    columns: List<Text> = [
+      "{at}".pad_start("{touch.size - 1}".size),
+      changes[at].pad_end(width),
+      spell(rung.row),
+      rung.row.map(other => if other == bell { symbol(bell) } else { "." }).join(" "),
+      remarks.join(", "),
+    ]
+    lines.push(columns.join("  ").trim_end())
+  }
+
+  as_lines(lines)
+}
+
+fn check_touch(request: Request, spelling: Spelling) {
+  arguments = request.arguments(spelling)
+  printed = run_command("ring --only rows {arguments}")
+  touch = request.touch() else {
     expect printed.exit_code == 2
       and printed.stdout == ""
       and printed.stderr.contains("nobody to swap with")
     return
   }
 
+  rows = touch.map(rung => spell(rung.row))
   repeats = model_repeats(rows)
-  expect printed == CommandResult {
-    exit_code: if repeats.is_empty() { 0 } else { 1 },
-    stdout: rows.join("\n") + "\n",
+  exit_code = if repeats.all(repeated => repeated is none) { 0 } else { 1 }
+  truth = model_truth(rows, repeats)
+  lead_size = request.lead().size
+  bell = request.path else rows[0].size
+  expect printed == CommandResult { exit_code, stdout: as_lines(rows) }
+  expect run_command("ring --only truth {arguments}") == CommandResult { exit_code, stdout: truth }
+  expect run_command("ring --only path {arguments}")
+    == CommandResult { exit_code, stdout: model_path(touch, lead_size, bell) }
+  expect run_command("ring {arguments}") == CommandResult {
+    exit_code,
+    stdout: "{model_table(touch, repeats, lead_size, bell)}\n{truth}",
   }
 
-  verdict = run_command("{command} --only truth").stdout
-  lines = verdict.lines()
-  expect lines[..lines.size - 1].join("\n") == repeats.join("\n")
-  expect lines[lines.size - 1].starts_with(
-    "{if repeats.is_empty() { "True" } else { "False" }}: {rows.size - 1} change"
-  )
-
-  // The recovered notation rings the same rows, as far as the first return of rounds.
+  // The recovered notation rings the same rows, as far as the first return of the opening one.
   recovered = run_command("compress", input: printed.stdout)
   length = (rows[1..].find(rows[0]) else panic("the rows come round")) + 2
-  expect run_command("ring {recovered.stdout.trim()} --only rows").stdout.lines().join("\n")
-    == rows[..length].join("\n")
+  expect run_command("ring {recovered.stdout.trim()} --only rows").stdout
+    == as_lines(rows[..length])
   expect recovered.stderr.is_empty() == (length == rows.size)
 }
 
-test "a touch matches the model" (
-  bells: Bells,
-  first: Section,
-  second: Section?,
-  bob: Places,
-  calling: Calling,
-) with scenarios {
-  scenarios.run(main.main, autostart: false, () => check_touch(bells, first, second, bob, calling))
+fn check_draw(draw: Draw, bells: Bells, only_possible: Bool) {
+  request = draw.fit(bells, only_possible)
+  scenarios.run(main.main, autostart: false, () => check_touch(request, draw.spelling))
 }
 
-// Most sets of places are impossible, so this test moves each on to the next one that's possible.
-test "a touch of possible changes matches the model" (
-  bells: Bells,
-  first: Section,
-  second: Section?,
-  bob: Places,
-  calling: Calling,
-) with scenarios {
-  scenarios.run(main.main, autostart: false, () => {
-    check_touch(
-      bells,
-      all_possible(first, bells),
-      second.map(other => all_possible(other, bells)),
-      possible(bob, bells),
-      calling,
-    )
-  })
+test "a touch matches the model" (draw: Draw, bells: Bells) with scenarios {
+  check_draw(draw, bells, only_possible: false)
 }
 
-fn possible(bits: Places, bells: Bells) -> Places {
-  var found = bits
-  while next_row(List.filled(bells, 0), found) is none { found = (found + 1) % 128 }
-  found
+test "a touch of possible changes matches the model" (draw: Draw, bells: FewBells) with scenarios {
+  check_draw(draw, bells, only_possible: true)
 }
 
-fn all_possible(section: Section, bells: Bells) -> Section {
-  section.map(bits => possible(bits, bells))
+test "a touch on any number of bells matches the model" (draw: Draw, bells: Bells) with scenarios {
+  check_draw(draw, bells, only_possible: true)
+}
+
+// Generated values lean toward short lists, so they seldom have several long calls at once. Here,
+// every size is as likely as any other.
+test "evenly drawn touches match the model on each number of bells" with scenarios {
+  bells = each(1..=33)
+  var rng = random.new(u64(100 * bells + each(0..if bells <= 8 { 25 } else { 3 })))
+  check_draw(even_draw(edit rng), bells, only_possible: true)
+}
+
+fn even_draw(edit rng: random.Rng) -> Draw {
+  Draw {
+    sections: List.filled_by(1 + rng.below(3), _ => even_section(edit rng)),
+    calls: List.filled_by(rng.below(4), _ => {
+      DrawnCall { changes: even_section(edit rng), position: even_picks(edit rng, 0, 1).first() }
+    }),
+    calling: even_picks(edit rng, 1, 5),
+    shuffle: if rng.below(2) == 0 { even_picks(edit rng, 1, 33) } else { none },
+    gives_bells: rng.below(2) == 0,
+    path: even_picks(edit rng, 0, 1).first(),
+    spelling: Spelling.all[rng.below(Spelling.all.size)],
+  }
+}
+
+fn even_section(edit rng: random.Rng) -> Section {
+  List.filled_by(1 + rng.below(4), _ => even_picks(edit rng, 0, 7))
+}
+
+fn even_picks(edit rng: random.Rng, fewest: Size, most: Size) -> List<Pick> {
+  List.filled_by(fewest + rng.below(most - fewest + 1), _ => Pick(rng.below(100)))
 }
