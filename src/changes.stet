@@ -1,5 +1,7 @@
 // A change takes one row to the next: each bell swaps with a neighbor, or stays where it is.
 
+part proofs/changes
+
 // Ringers' symbols for bells and places, in order. They leave out I, O and X.
 pub const symbols = "1234567890ETABCDFGHJKLMNPQRSUVWYZ"
 pub const max_bells = 33
@@ -47,11 +49,44 @@ pub fn Change.from_moves(take moves: List<Move>) -> Change {
 // The bell in this place is between two that stay, and has nobody to swap with.
 pub data Unpaired { place: Place }
 
+// An even number of bells lies between each named place and the next, so they can all swap.
+pub spec fn can_pair(named: [Place]) -> Bool {
+  every at in 1..named.size { (named[at] - named[at - 1]) % 2 == 1 }
+}
+
+pub fn is_rising(places: [Place]) -> Bool {
+  every later in 0..places.size {
+    every earlier in 0..later { places[earlier] < places[later] }
+  }
+}
+
+// Whether the bell in a place stays. An outside place that isn't named stays only if an odd number
+// of bells lies beyond the named places on its side. An x leaves an odd bell out at the back.
+pub spec fn stays(place: Int, named: [Place], stage: Int) -> Bool {
+  if named.size == 0 { return place == stage - 1 and stage % 2 == 1 }
+  named.has(place)
+    or (place == 0 and named[0] % 2 == 1)
+    or (place == stage - 1 and (stage - 1 - named[named.size - 1]) % 2 == 1)
+}
+
+pub spec fn Change.is_named_by(self, named: [Place], stage: Int) -> Bool {
+  @moves.size == stage
+    and every place, move in @moves { (move is :stay) == stays(place, named, stage) }
+}
+
 // Returns the change in which the named places stay, and the other bells swap in pairs. With no
 // places, that's `x`.
 pub fn Change.from_places(named: [Place], stage: Stage) -> Change {
-  require named.is_sorted(), named.all(place => place < stage)
-  claim if succeeds { result.moves.size == stage }
+  require is_rising(named), named.all(place => place < stage)
+  claim succeeds == can_pair(named)
+  claim never panics
+  claim terminates
+  claim if succeeds { result.is_named_by(named, stage) }
+
+  // The bell that's blamed has to move, and the one after it can't.
+  claim if fails Unpaired { place } {
+    not named.has(place) and named.any(next => next == place + 1)
+  }
 
   // Every named place stays, and the only others that can are the first and the last.
   claim if succeeds {
@@ -73,10 +108,27 @@ pub fn Change.from_places(named: [Place], stage: Stage) -> Change {
   }
 
   var moves = List<Move>()
+  spec var passed = 0  // How many of the named places have their moves.
   if named.first() is some(first) and first % 2 == 1 { moves.push(:stay) }
   while moves.size < stage {
+    invariant moves.size <= stage and is_paired(moves)
+    invariant 0 <= passed <= named.size
+    invariant every at, each in named { (each < moves.size) == (at < passed) }
+    invariant every at in 1..passed { (named[at] - named[at - 1]) % 2 == 1 }
+    invariant every done, move in moves { (move is :stay) == stays(done, named, stage) }
+
+    // The bells since the last one that stayed have all been paired.
+    invariant moves.size == stage
+      or if passed > 0 {
+        (moves.size - named[passed - 1]) % 2 == 1
+      } else {
+        moves.size % 2 == (named.first() else 0) % 2
+      }
+
     place = moves.size
+    prove named.has(place) == (passed < named.size and named[passed] == place)
     if named.has(place) or place == stage - 1 {
+      spec passed += if named.has(place) { 1 } else { 0 }
       moves.push(:stay)
     } else if named.has(place + 1) {
       fail Unpaired { place }
@@ -86,6 +138,31 @@ pub fn Change.from_places(named: [Place], stage: Stage) -> Change {
   }
 
   Change { moves }
+}
+
+// The places before `end` in which a bell stays.
+pub spec fn Change.still_before(self, end: Int) -> [Place] {
+  claim every place in result { place < end }
+  claim result.size <= max(end, 0)
+
+  if not 0 < end <= @moves.size { return [] }
+  if @moves[end - 1] is :stay {
+    @still_before(end - 1) + [Place(end - 1)]
+  } else {
+    @still_before(end - 1)
+  }
+}
+
+pub spec fn Change.still_places(self) -> [Place] { @still_before(@moves.size) }
+
+// No change that can be rung is refused. If all its places are written, none is supplied.
+pub proof fn any_change_can_be_named(change: Change) {
+  claim Change.from_places(change.still_places(), change.moves.size) == change
+
+  still_places_name_it(change)
+  if Change.from_places(change.still_places(), change.moves.size) returns other {
+    places_decide_change(change, other, change.still_places(), change.moves.size)
+  }
 }
 
 pub fn Change.is_cross(self) -> Bool { not @moves.has(:stay) }

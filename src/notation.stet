@@ -8,7 +8,7 @@ pub type Notation { sections: List<Section> }
 type Section = List<Written> where it.size > 0
 
 // The places that are written for one change. An x has none.
-type Written = List<Place> where it.is_sorted()
+type Written = List<Place> where changes.is_rising(it)
 
 pub type NotationError =
   | unknown_symbol(Char)
