@@ -54,7 +54,7 @@ pub spec fn can_pair(named: [Place]) -> Bool {
   every at in 1..named.size { (named[at] - named[at - 1]) % 2 == 1 }
 }
 
-pub fn is_rising(places: [Place]) -> Bool {
+pub spec fn is_rising(places: [Place]) -> Bool {
   every later in 0..places.size {
     every earlier in 0..later { places[earlier] < places[later] }
   }
@@ -77,7 +77,7 @@ pub spec fn Change.is_named_by(self, named: [Place], stage: Int) -> Bool {
 // Returns the change in which the named places stay, and the other bells swap in pairs. With no
 // places, that's `x`.
 pub fn Change.from_places(named: [Place], stage: Stage) -> Change {
-  require is_rising(named), named.all(place => place < stage)
+  proved require is_rising(named), named.all(place => place < stage)
   claim succeeds == can_pair(named)
   claim never panics
   claim terminates

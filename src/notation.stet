@@ -3,12 +3,17 @@ import ./changes { Change, Place, Stage, symbols }
 
 // Notation that has been read, but not yet fitted to a number of bells.
 pub type Notation { sections: List<Section> }
+  claim every section in @sections { all_rising(section) }
 
 // The changes between commas.
 type Section = List<Written> where it.size > 0
 
 // The places that are written for one change. An x has none.
-type Written = List<Place> where changes.is_rising(it)
+type Written = List<Place>
+
+spec fn all_rising(section: [Written]) -> Bool {
+  every written in section { changes.is_rising(written) }
+}
 
 pub type NotationError =
   | unknown_symbol(Char)
@@ -47,6 +52,8 @@ pub fn parse(text: Str) -> Notation {
 }
 
 fn parse_changes(text: Str) -> List<Written> {
+  claim if succeeds { all_rising(result) }
+
   var written = List<Written>(), places = List<Place>()
   for symbol in text.chars {
     is_cross = symbol is 'x' | 'X' | '-'
@@ -68,11 +75,52 @@ fn parse_changes(text: Str) -> List<Written> {
   written
 }
 
+// The places that are written for each change of a lead, in the order that they're rung.
+pub spec fn Notation.written_lead(self) -> [Written] {
+  if @sections.size == 1 { return @sections[0] }
+  @sections.flat_map(section => there_and_back(section))
+}
+
+spec fn there_and_back(section: Section) -> [Written] { section + section.reversed()[1..] }
+
+// There's one change for each that's written, and it has the places that are written for it.
+pub spec fn are_named_by(rung: [Change], written: [Written], stage: Int) -> Bool {
+  rung.size == written.size and every at, change in rung { change.is_named_by(written[at], stage) }
+}
+
+pub spec fn Notation.stands_for(self, lead: [Change], stage: Int) -> Bool {
+  are_named_by(lead, @written_lead(), stage)
+}
+
+pub spec fn Notation.can_be_rung(self, stage: Int) -> Bool {
+  every section in @sections {
+    every written in section { is_possible(written, stage) }
+  }
+}
+
+spec fn is_possible(written: [Place], stage: Int) -> Bool {
+  changes.can_pair(written) and every place in written { place < stage }
+}
+
 // Returns the changes that the notation stands for. If it has a comma, every section is mirrored.
 pub fn Notation.expand(self, stage: Stage) -> List<Change> {
+  claim succeeds == @can_be_rung(stage)
+  claim if succeeds { @stands_for(result, stage) }
+
   var expanded = List<Change>()
-  for section in @sections {
+  for at, section in @sections {
+    invariant every done in @sections[..at] {
+      every written in done { is_possible(written, stage) }
+    }
+
+    invariant if @sections.size == 1 and at == 1 {
+      are_named_by(expanded, @sections[0], stage)
+    } else {
+      are_named_by(expanded, @sections[..at].flat_map(done => there_and_back(done)), stage)
+    }
+
     fitted = section.map(written => fit(written, stage))
+    prove are_named_by(fitted, section, stage)
     expanded.append(if @sections.size > 1 { mirrored(fitted) } else { fitted })
   }
 
@@ -80,6 +128,10 @@ pub fn Notation.expand(self, stage: Stage) -> List<Change> {
 }
 
 fn fit(written: Written, stage: Stage) -> Change {
+  proved require changes.is_rising(written)
+  claim succeeds == is_possible(written, stage)
+  claim if succeeds { result.is_named_by(written, stage) }
+
   if written.last() is some(highest) and highest >= stage {
     fail NotationError.too_high(highest, stage)
   }
