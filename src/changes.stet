@@ -12,9 +12,28 @@ pub type Stage = Int where 1 <= it <= max_bells
 // A position in a row, counted from 0.
 pub type Place = Int where 0 <= it < max_bells
 
+// The place that a character names, given its code point.
+pub spec fn place_named(code: Int) -> Place? {
+  opaque
+  Place.of(try symbols.bytes.find_where(each => each == code or each.lower_ascii() == code))
+}
+
+pub spec fn is_space(code: Int) -> Bool {
+  u32.of(code) is some(number) and Char.of(number) is some(symbol) and symbol.is_space()
+}
+
+// No two places share a symbol, and none has one that notation uses for something else.
+pub proof fn symbol_names_its_place(place: Place) {
+  claim place_named(symbols[place]) == place by { cases place }
+  claim symbols[place] is '0'..='9' | 'A'..='W' | 'Y' | 'Z'
+}
+
 // Returns the position of a symbol, in either case, among `symbols`.
 pub fn read_symbol(symbol: Char) -> Place? {
-  Place.of(try symbols.char_list().find_where(each => each.lower_ascii() == symbol.lower_ascii()))
+  claim result == place_named(Int(symbol))
+
+  code = Int(symbol.upper_ascii())
+  Place.of(try symbols.bytes.find_where(each => each == code))
 }
 
 // What the bell in a place does. Up is toward the end of the row.

@@ -1,6 +1,8 @@
 // Place notation, such as x16x16x16,12.
 import ./changes { Change, Place, Stage, symbols }
 
+part proofs/notation
+
 // Notation that has been read, but not yet fitted to a number of bells.
 pub type Notation { sections: List<Section> }
   claim every section in @sections { all_rising(section) }
@@ -40,9 +42,55 @@ pub NotationError is Shown {
 
 fn spell(places: [Place]) -> Text { places.map(place => "{Char(symbols[place])}").join("") }
 
+// The changes that are complete, and the places that have been read since the last of them.
+spec data Reading { written: List<Written>, places: List<Place> }
+
+spec fn Reading.finished(self) -> [Written] {
+  if @places.is_empty() { @written } else { @written + [@places] }
+}
+
+// The grammar of a section, a code point at a time. This is none if the character is refused.
+spec fn Reading.after(self, code: Int) -> Reading? {
+  if code == 'x' or code == 'X' or code == '-' {
+    return Reading { written: @finished() + [[]], places: [] }
+  }
+
+  if code == '.' or changes.is_space(code) { return Reading { written: @finished(), places: [] } }
+  place = try changes.place_named(code)
+  if @places.last() is some(earlier) and earlier >= place { return none }
+  Reading { written: @written, places: @places + [place] }
+}
+
+spec fn reading(codes: [Int]) -> Reading? {
+  last = codes.last() else return Reading { written: [], places: [] }
+  (try reading(codes[..codes.size - 1])).after(last)
+}
+
+// The changes that are written between two commas. There are none if the text isn't notation.
+spec fn written_in(part: [u8]) -> [Written] {
+  if reading(utf8_chars(part)) is some(whole) { whole.finished() } else { [] }
+}
+
+pub spec fn is_notation(text: [u8]) -> Bool {
+  every part in text.parts(',') { written_in(part).size > 0 }
+}
+
+pub spec fn Notation.is_read_from(self, text: [u8]) -> Bool {
+  parts = text.parts(',')
+  @sections.size == parts.size
+    and every at, section in @sections { section == written_in(parts[at]) }
+}
+
 pub fn parse(text: Str) -> Notation {
+  claim succeeds == is_notation(text)
+  claim if succeeds { result.is_read_from(text) }
+
+  spec parts = text.parts(',')
   var sections = List<Section>()
   for part in text.split(',') {
+    invariant sections.size <= parts.size and _rest.remaining() == parts[sections.size..]
+    invariant every at, done in sections { done == written_in(parts[at]) }
+
     section = Section.of(parse_changes(part))
       else fail if text.has(',') { NotationError.empty_section } else { NotationError.no_changes }
     sections.push(section)
@@ -52,10 +100,18 @@ pub fn parse(text: Str) -> Notation {
 }
 
 fn parse_changes(text: Str) -> List<Written> {
-  claim if succeeds { all_rising(result) }
+  claim if succeeds { all_rising(result) and result == written_in(text) }
+  claim if fails { written_in(text).is_empty() }
 
   var written = List<Written>(), places = List<Place>()
-  for symbol in text.chars {
+  spec codes = utf8_chars(text)
+  for at, symbol in text.char_list() {
+    invariant reading(codes[..at]) == Reading { written, places }
+    invariant all_rising(written) and changes.is_rising(places)
+
+    prove codes[at] == Int(symbol)
+    prove reading(codes[..at + 1]) == Reading { written, places }.after(Int(symbol))
+    proof refusal_is_final(codes, at + 1)
     is_cross = symbol is 'x' | 'X' | '-'
     if is_cross or symbol == '.' or symbol.is_space() {
       if not places.is_empty() { written.push(replace(edit places, [])) }
