@@ -20,6 +20,8 @@ fn Call.fits(self, lead: [Change]) -> Bool {
 }
 
 pub fn Composition.plain_course(lead: [Change]) -> Composition {
+  claim result.lead == lead and result.calling.size == 1 and result.calling[0] is none
+
   Composition { lead, calling: [none] }
 }
 
@@ -56,8 +58,15 @@ fn Composition.call_in_lead(self, rung: Size) -> read Call? {
   @calling[rung / @lead.size % @calling.size]
 }
 
+// After this many changes, every lead of the calling has begun, and so has every call.
+pub spec fn Composition.is_called_by(self, rung: Int) -> Bool {
+  every number, called in @calling { number * @lead.size + (called?.from else 0) < rung }
+}
+
 // A touch can't end until the calling's last lead has begun, and so has that lead's call.
 pub fn Composition.fewest_changes(self) -> Size {
+  claim @is_called_by(result) and not @is_called_by(result - 1)
+
   last = @calling.size - 1
   last * @lead.size + (@calling[last]?.from else 0) + 1
 }
@@ -88,10 +97,42 @@ pub CallError is Shown {
 
 const plain_lead: Char = 'p'
 
+spec fn is_call_name(name: Str) -> Bool {
+  name.lower_ascii().chars.remaining() is [letter] and letter is 'a'..='o' | 'q'..='z'
+}
+
+// Where a call of some size begins in its lead, given what follows any @. This is none if that
+// isn't a number, or if the call wouldn't fit.
+spec fn call_start(position: [u8]?, size: Int, lead_size: Int) -> Int? {
+  from = if position is some(number) { (try parsed_int(number)) - 1 } else { lead_size - size }
+  if 0 <= from and from + size <= lead_size { from } else { none }
+}
+
+// The call has the name, the changes and the position that were asked for.
+pub spec fn Call.is_defined_by(
+  self,
+  name: Str,
+  definition: Str,
+  lead_size: Int,
+  stage: Int,
+) -> Bool {
+  (text, position) = definition.cut('@')
+  name.lower_ascii().chars.remaining() == [@name]
+    and notation.stands_for(text, @changes, stage)
+    and call_start(position, @changes.size, lead_size) is some(from)
+    and from == @from
+}
+
 // Reads a definition such as 3.1, which replaces the last changes of a lead, or 567@3, which
 // replaces them from the third.
 pub fn Call.parse(name: Str, definition: Str, lead_size: Size, stage: Stage) -> Call {
   claim if succeeds { result.from + result.changes.size <= lead_size }
+  claim if succeeds { result.is_defined_by(name, definition, lead_size, stage) }
+  claim succeeds
+    == (is_call_name(name)
+      and notation.parse(definition.cut('@').0) returns written
+      and written.can_be_rung(stage)
+      and call_start(definition.cut('@').1, written.written_lead().size, lead_size) is not none)
 
   [letter] = name.lower_ascii().char_list() else fail CallError.bad_name
   if letter is not 'a'..='z' or letter == plain_lead { fail CallError.bad_name }
@@ -109,15 +150,56 @@ fn parse_position(text: Str, lead_size: Size) -> Size {
   fail CallError.bad_position(lead_size)
 }
 
+spec fn lead_letters(letters: Str) -> [Char] {
+  letters.lower_ascii().chars.remaining().filter(letter => not letter.is_space())
+}
+
+spec fn is_named(called: Call?, letter: Char, calls: [Call]) -> Bool {
+  if called is some(call) {
+    letter != 'p' and call.name == letter and calls.has(call)
+  } else {
+    letter == 'p'
+  }
+}
+
+// There's a lead for each letter, in order, and it has the call that its letter names.
+pub spec fn Composition.follows(self, letters: Str, calls: [Call]) -> Bool {
+  named = lead_letters(letters)
+  @calling.size == named.size
+    and every at, called in @calling { is_named(called, named[at], calls) }
+}
+
+spec fn have_different_names(calls: [Call]) -> Bool {
+  every later in 0..calls.size {
+    every earlier in 0..later { calls[earlier].name != calls[later].name }
+  }
+}
+
 // Reads a calling such as ppb, which has a letter for each lead.
 pub fn Composition.called(lead: [Change], calls: [Call], letters: Str) -> Composition {
+  spec named = lead_letters(letters)
+
+  claim if succeeds { result.lead == lead and result.follows(letters, calls) }
+  claim succeeds
+    == (have_different_names(calls)
+      and named.size > 0
+      and every letter in named { letter == 'p' or calls.any(call => call.name == letter) })
+
   var by_name = Map<Char, Call>(), calling = List<Call?>()
-  for call in calls {
+  for at, call in calls {
+    invariant have_different_names(calls[..at])
+    invariant every done in calls[..at] { by_name.has(done.name) }
+    invariant every name, done in by_name { done.name == name and calls[..at].has(done) }
+
     if by_name.has(call.name) { fail CallError.defined_twice(call.name) }
     by_name[call.name] = call
   }
 
   for letter in letters.lower_ascii().chars {
+    invariant calling.size <= named.size
+    invariant _rest.chars.remaining().filter(each => not each.is_space()) == named[calling.size..]
+    invariant every at, called in calling { is_named(called, named[at], calls) }
+
     if letter == plain_lead {
       calling.push(none)
     } else if not letter.is_space() {

@@ -75,11 +75,9 @@ pub spec fn is_notation(text: [u8]) -> Bool {
   every part in text.parts(',') { written_in(part).size > 0 }
 }
 
-pub spec fn Notation.is_read_from(self, text: [u8]) -> Bool {
-  parts = text.parts(',')
-  @sections.size == parts.size
-    and every at, section in @sections { section == written_in(parts[at]) }
-}
+spec fn sections_in(text: [u8]) -> [[Written]] { text.parts(',').map(part => written_in(part)) }
+
+pub spec fn Notation.is_read_from(self, text: [u8]) -> Bool { @sections == sections_in(text) }
 
 pub fn parse(text: Str) -> Notation {
   claim succeeds == is_notation(text)
@@ -132,12 +130,19 @@ fn parse_changes(text: Str) -> List<Written> {
 }
 
 // The places that are written for each change of a lead, in the order that they're rung.
-pub spec fn Notation.written_lead(self) -> [Written] {
-  if @sections.size == 1 { return @sections[0] }
-  @sections.flat_map(section => there_and_back(section))
+spec fn in_ringing_order(sections: [[Written]]) -> [Written] {
+  if sections.size == 1 { sections[0] } else { all_mirrored(sections) }
 }
 
-spec fn there_and_back(section: Section) -> [Written] { section + section.reversed()[1..] }
+spec fn all_mirrored(sections: [[Written]]) -> [Written] {
+  sections.flat_map(section => there_and_back(section))
+}
+
+spec fn there_and_back(section: [Written]) -> [Written] {
+  if section.is_empty() { [] } else { section + section.reversed()[1..] }
+}
+
+pub spec fn Notation.written_lead(self) -> [Written] { in_ringing_order(@sections) }
 
 // There's one change for each that's written, and it has the places that are written for it.
 pub spec fn are_named_by(rung: [Change], written: [Written], stage: Int) -> Bool {
@@ -146,6 +151,11 @@ pub spec fn are_named_by(rung: [Change], written: [Written], stage: Int) -> Bool
 
 pub spec fn Notation.stands_for(self, lead: [Change], stage: Int) -> Bool {
   are_named_by(lead, @written_lead(), stage)
+}
+
+// What it means for some changes to be the ones that a text spells.
+pub spec fn stands_for(text: [u8], lead: [Change], stage: Int) -> Bool {
+  is_notation(text) and are_named_by(lead, in_ringing_order(sections_in(text)), stage)
 }
 
 pub spec fn Notation.can_be_rung(self, stage: Int) -> Bool {
@@ -172,7 +182,7 @@ pub fn Notation.expand(self, stage: Stage) -> List<Change> {
     invariant if @sections.size == 1 and at == 1 {
       are_named_by(expanded, @sections[0], stage)
     } else {
-      are_named_by(expanded, @sections[..at].flat_map(done => there_and_back(done)), stage)
+      are_named_by(expanded, all_mirrored(@sections[..at]), stage)
     }
 
     fitted = section.map(written => fit(written, stage))

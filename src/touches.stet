@@ -16,6 +16,12 @@ pub fn ring(opening: Row, composition: Composition) -> List<Row> {
   claim result.size > composition.fewest_changes()
   claim every at in composition.fewest_changes()..(result.size - 1) { result[at] != opening }
 
+  // The same, without relying on `fewest_changes`.
+  claim composition.is_called_by(result.size - 1)
+  claim every at in 1..(result.size - 1) {
+    if composition.is_called_by(at) { result[at] != opening }
+  }
+
   // No call is left unrung.
   claim every lead, called in composition.calling {
     if called is some(call) { lead * composition.lead.size + call.from < result.size - 1 }
