@@ -93,6 +93,25 @@ fn followed_bell(name: Text?, stage: Stage) -> Bell {
 
 // Returns the exit code, which is 0 for a true touch and 1 for a false one.
 fn ring(text: Str, options: Ring) -> u8 {
+  claim touches.ring.calls.size <= 1
+  claim if succeeds {
+    last touches.ring returned rung and result == if truth.is_true(rung) { 0 } else { 1 }
+  }
+
+  claim if succeeds and options.only is some(:rows) {
+    last touches.ring returned rung and io.printed() == report.row_lines(rung)
+  }
+
+  // What's printed ends with a line for each repeat, and then the right verdict.
+  claim if succeeds and options.only is none | some(:truth) {
+    last touches.ring returned rung
+      and last truth.find_repeats(rung) returned repeats
+      and last report.verdict returned verdict
+      and verdict.starts_with(if truth.is_true(rung) { "True: " } else { "False: " })
+      and io.printed() is some(out)
+      and out.ends_with(report.repeat_lines(rung, repeats) + verdict + "\n")
+  }
+
   method = notation.parse(text) catch e { fail BadInput { message: "notation: {e}" } }
   opening = opening_row(options, method.fewest_bells())
   lead = method.expand(opening.stage()) catch e { fail BadInput { message: "notation: {e}" } }
@@ -101,18 +120,36 @@ fn ring(text: Str, options: Ring) -> u8 {
 
   rung = touches.ring(opening, composition)
   repeats = truth.find_repeats(rung)
-  print_lines(print => match options.only {
-    some(:rows) => report.print_rows(rung, print)
-    some(:path) => report.print_path(rung, lead.size, bell, print)
-    some(:truth) => report.print_truth(rung, repeats, print)
+  match options.only {
+    some(:rows) => print_rows(rung)
+    some(:path) => print_lines(print => report.print_path(rung, lead.size, bell, print))
+    some(:truth) => print_truth(rung, repeats)
     none => {
-      report.print_table(rung, composition, repeats, bell, print)
-      print("")
-      report.print_truth(rung, repeats, print)
+      print_lines(print => {
+        report.print_table(rung, composition, repeats, bell, print)
+        print("")
+      })
+
+      print_truth(rung, repeats)
     }
-  })
+  }
 
   if repeats.is_empty() { 0 } else { 1 }
+}
+
+fn print_rows(rung: [Row]) {
+  claim if succeeds { io.printed() == report.row_lines(rung) }
+
+  print_lines(print => report.print_rows(rung, print))
+}
+
+fn print_truth(rung: [Row], repeats: [truth.Repeat]) {
+  claim if succeeds {
+    io.printed() == report.repeat_lines(rung, repeats) + report.verdict(rung, repeats) + "\n"
+  }
+
+  print_lines(print => report.print_repeats(rung, repeats, print))
+  print_lines(print => print(report.verdict(rung, repeats)))
 }
 
 fn compress(file: cli.FileOrDash?) {

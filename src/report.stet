@@ -53,16 +53,30 @@ pub fn print_rows<E>(rung: [Row], print: fn(Str) fails E) {
   for row in rung { print("{row}") }
 }
 
-// Lists the repeats, and then gives the verdict.
-pub fn print_truth<E>(rung: [Row], repeats: [Repeat], print: fn(Str) fails E) {
+pub fn print_repeats<E>(rung: [Row], repeats: [Repeat], print: fn(Str) fails E) {
   for repeat in repeats {
     print("Row {repeat.at} repeats row {repeat.first}: {rung[repeat.at]}")
   }
+}
+
+pub fn verdict(rung: [Row], repeats: [Repeat]) -> Text {
+  claim result.starts_with(if repeats.is_empty() { "True: " } else { "False: " })
 
   length = "{(rung.size - 1).with_noun("change", "changes")} on {rung[0].stage().with_noun("bell", "bells")}"
   if repeats.is_empty() {
-    print("True: {length}, and no row repeats.")
+    "True: {length}, and no row repeats."
   } else {
-    print("False: {length}, with {repeats.size.with_noun("repeat", "repeats")}.")
+    "False: {length}, with {repeats.size.with_noun("repeat", "repeats")}."
   }
+}
+
+pub spec fn row_lines(rung: [Row]) -> [u8] { rung.flat_map(row => row.spelling() + "\n") }
+
+pub spec fn repeat_lines(rung: [Row], repeats: [Repeat]) -> [u8] {
+  repeats.flat_map(repeat => repeat_line(rung, repeat))
+}
+
+spec fn repeat_line(rung: [Row], repeat: Repeat) -> [u8] {
+  row = rung.get(repeat.at) else return []
+  "Row {repeat.at} repeats row {repeat.first}: ".bytes + row.spelling() + "\n"
 }

@@ -128,8 +128,12 @@ pub fn Row.change_to(self, next: Row) -> Change {
   Change.from_moves(moves)
 }
 
+pub spec fn Row.spelling(self) -> [u8] { @bells.map(bell => symbols[bell]) }
+
 pub Row is Shown {
   fn text(self) -> Text {
+    claim result == @spelling()
+
     var text = ""
     for bell in @bells { text.push(symbols[bell]) }
     text
