@@ -19,8 +19,10 @@ fn Call.fits(self, lead: [Change]) -> Bool {
     and @changes.all(change => change.moves.size == lead[0].moves.size)
 }
 
+pub spec fn Composition.is_plain_course(self) -> Bool { @calling is [none] }
+
 pub fn Composition.plain_course(lead: [Change]) -> Composition {
-  claim result.lead == lead and result.calling.size == 1 and result.calling[0] is none
+  claim result.lead == lead and result.is_plain_course()
 
   Composition { lead, calling: [none] }
 }
@@ -154,19 +156,14 @@ spec fn lead_letters(letters: Str) -> [Char] {
   letters.lower_ascii().chars.remaining().filter(letter => not letter.is_space())
 }
 
-spec fn is_named(called: Call?, letter: Char, calls: [Call]) -> Bool {
-  if called is some(call) {
-    letter != 'p' and call.name == letter and calls.has(call)
-  } else {
-    letter == 'p'
-  }
+// There's a lead for each letter, in order, and it has the call that its letter names.
+pub spec fn Composition.follows(self, letters: Str) -> Bool {
+  named = lead_letters(letters)
+  @calling.size == named.size and every at, called in @calling { is_named(called, named[at]) }
 }
 
-// There's a lead for each letter, in order, and it has the call that its letter names.
-pub spec fn Composition.follows(self, letters: Str, calls: [Call]) -> Bool {
-  named = lead_letters(letters)
-  @calling.size == named.size
-    and every at, called in @calling { is_named(called, named[at], calls) }
+spec fn is_named(called: Call?, letter: Char) -> Bool {
+  if letter == 'p' { called is none } else { called?.name == letter }
 }
 
 spec fn have_different_names(calls: [Call]) -> Bool {
@@ -179,7 +176,13 @@ spec fn have_different_names(calls: [Call]) -> Bool {
 pub fn Composition.called(lead: [Change], calls: [Call], letters: Str) -> Composition {
   spec named = lead_letters(letters)
 
-  claim if succeeds { result.lead == lead and result.follows(letters, calls) }
+  claim if succeeds { result.lead == lead and result.follows(letters) }
+  claim if succeeds {
+    every called in result.calling {
+      if called is some(call) { calls.has(call) }
+    }
+  }
+
   claim succeeds
     == (have_different_names(calls)
       and named.size > 0
@@ -198,7 +201,10 @@ pub fn Composition.called(lead: [Change], calls: [Call], letters: Str) -> Compos
   for letter in letters.lower_ascii().chars {
     invariant calling.size <= named.size
     invariant _rest.chars.remaining().filter(each => not each.is_space()) == named[calling.size..]
-    invariant every at, called in calling { is_named(called, named[at], calls) }
+    invariant every at, called in calling { is_named(called, named[at]) }
+    invariant every called in calling {
+      if called is some(call) { calls.has(call) }
+    }
 
     if letter == plain_lead {
       calling.push(none)

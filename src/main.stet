@@ -44,7 +44,17 @@ const byte_order_mark = "\u{feff}"
 // What the user gave can't be used.
 type BadInput { message: Text }
 
+spec fn Ring.opens_with(self, row: Row, fewest_bells: Stage) -> Bool {
+  if @start is some(start) {
+    row.is_read_from(start) and (@bells is none or @bells == row.stage())
+  } else {
+    row.stage() == (@bells else fewest_bells) and every place, bell in row.bells { bell == place }
+  }
+}
+
 fn opening_row(options: Ring, fewest_bells: Stage) -> Row {
+  claim if succeeds { options.opens_with(result, fewest_bells) }
+
   start = options.start else return Row.rounds(options.bells else fewest_bells)
   row = Row.parse(start) catch e { fail BadInput { message: "--start: {e}" } }
   if options.bells is some(stage) and stage != row.stage() {
@@ -56,9 +66,25 @@ fn opening_row(options: Ring, fewest_bells: Stage) -> Row {
   row
 }
 
+spec fn Ring.defines(self, call: Call, lead_size: Int, stage: Int) -> Bool {
+  any given in @calls { call.is_defined_by(given.0, given.1, lead_size, stage) }
+}
+
+// Each lead has the call that --calling names for it, as --call defines it.
+spec fn Ring.calls_for(self, composition: Composition, stage: Int) -> Bool {
+  letters = @calling else return @calls.is_empty() and composition.is_plain_course()
+  composition.follows(letters) and every called in composition.calling {
+    if called is some(call) { @defines(call, composition.lead.size, stage) }
+  }
+}
+
 fn compose(options: Ring, lead: [Change], stage: Stage) -> Composition {
+  claim if succeeds { result.lead == lead and options.calls_for(result, stage) }
+
   var calls = List<Call>()
   for (name, definition) in options.calls {
+    invariant every call in calls { options.defines(call, lead.size, stage) }
+
     calls.push(Call.parse(name, definition, lead.size, stage) catch e {
       fail BadInput { message: "--call {name}: {e}" }
     })
@@ -93,7 +119,15 @@ fn followed_bell(name: Text?, stage: Stage) -> Bell {
 
 // Returns the exit code, which is 0 for a true touch and 1 for a false one.
 fn ring(text: Str, options: Ring) -> u8 {
+  // Only one touch is rung, and it's the one that was asked for.
   claim touches.ring.calls.size <= 1
+  claim before touches.ring(first, asked) {
+    last notation.parse(text) returned written
+      and options.opens_with(first, written.fewest_bells())
+      and notation.stands_for(text, asked.lead, first.stage())
+      and options.calls_for(asked, first.stage())
+  }
+
   claim if succeeds {
     last touches.ring returned rung and result == if truth.is_true(rung) { 0 } else { 1 }
   }
@@ -180,6 +214,11 @@ fn run(command: Command) -> u8 {
 }
 
 fn main() -> u8 {
+  // Once a touch is rung, only a true one exits with 0, and only a false one with 1.
+  claim every touches.ring returned rung {
+    result == 3 or result == if truth.is_true(rung) { 0 } else { 1 }
+  }
+
   command = cli.read<Command>("bells") catch e { return cli.report(e) }
   run(command) catch e {
     match e {

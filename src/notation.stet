@@ -218,11 +218,36 @@ fn mirrored(section: [Change]) -> List<Change> {
   section + section[..section.size - 1].reversed()
 }
 
+spec fn has_room(stage: Int, section: [Written]) -> Bool {
+  every written in section {
+    if written.last() is some(highest) { highest < stage } else { suits_cross(stage) }
+  }
+}
+
+spec fn suits_cross(stage: Int) -> Bool { stage % 2 == 0 or stage == changes.max_bells }
+
+spec fn is_enough(stage: Int, sections: [Section]) -> Bool {
+  every section in sections { has_room(stage, section) }
+}
+
 // Returns the fewest bells that have every written place, and that an x can swap in pairs.
 pub fn Notation.fewest_bells(self) -> Stage {
+  claim is_enough(result, @sections)
+  claim every fewer in 1..result { not is_enough(fewer, @sections) }
+
   var stage: Stage = 1, has_cross = false
-  for section in @sections {
-    for written in section {
+  for number, section in @sections {
+    invariant every bells: Stage {
+      is_enough(bells, @sections[..number])
+        == (bells >= stage and (suits_cross(bells) or not has_cross))
+    }
+
+    for at, written in section {
+      invariant every bells: Stage {
+        (is_enough(bells, @sections[..number]) and has_room(bells, section[..at]))
+          == (bells >= stage and (suits_cross(bells) or not has_cross))
+      }
+
       if written.last() is some(highest) {
         stage = max(stage, highest + 1)
       } else {

@@ -43,10 +43,32 @@ pub RowError is Shown {
   }
 }
 
+spec fn without_spaces(text: [u8]) -> [Int] {
+  utf8_chars(text).filter(code => not changes.is_space(code))
+}
+
+spec fn names_bell(code: Int, bell: Bell) -> Bool {
+  changes.place_named(code) is some(place) and place == bell
+}
+
+pub spec fn Row.is_read_from(self, text: [u8]) -> Bool {
+  codes = without_spaces(text)
+  codes.size == @bells.size and every at, bell in @bells { names_bell(codes[at], bell) }
+}
+
 // Reads a row such as 214365. Spaces between the bells are ignored.
 pub fn Row.parse(text: Str) -> Row {
+  claim if succeeds { result.is_read_from(text) }
+  claim if fails {
+    every row: Row { not row.is_read_from(text) }
+  }
+
+  spec codes = without_spaces(text)
   var bells = List<Bell>()
   for symbol in text.chars {
+    invariant bells.size <= codes.size and without_spaces(_rest) == codes[bells.size..]
+    invariant every at, done in bells { names_bell(codes[at], done) }
+
     if symbol.is_space() { continue }
     bell = Bell(changes.read_symbol(symbol) else fail RowError.unknown_symbol(symbol))
     if bells.has(bell) { fail RowError.repeated(bell) }
