@@ -186,12 +186,22 @@ pub proof fn any_change_can_be_named(change: Change) {
 
 pub fn Change.is_cross(self) -> Bool { not @moves.has(:stay) }
 
+pub spec fn spelling(places: [Place]) -> [u8] { places.map(place => symbols[place]) }
+
+pub spec fn Change.spelling(self) -> [u8] {
+  if @is_cross() { "x" } else { spelling(@still_places()) }
+}
+
 // Writes `x`, or else all the places that stay, including the outside ones.
 pub Change is Shown {
   fn text(self) -> Text {
+    claim result == @spelling()
+
     if @is_cross() { return "x" }
     var text = ""
     for place, move in @moves {
+      invariant text == spelling(@still_before(place))
+
       if move is :stay { text.push(symbols[place]) }
     }
 

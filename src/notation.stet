@@ -138,7 +138,7 @@ spec fn all_mirrored(sections: [[Written]]) -> [Written] {
   sections.flat_map(section => there_and_back(section))
 }
 
-spec fn there_and_back(section: [Written]) -> [Written] {
+spec fn there_and_back<T: Exact>(section: [T]) -> [T] {
   if section.is_empty() { [] } else { section + section.reversed()[1..] }
 }
 
@@ -155,11 +155,25 @@ pub spec fn Notation.stands_for(self, lead: [Change], stage: Int) -> Bool {
 
 // What it means for some changes to be the ones that a text spells.
 pub spec fn stands_for(text: [u8], lead: [Change], stage: Int) -> Bool {
-  is_notation(text) and are_named_by(lead, in_ringing_order(sections_in(text)), stage)
+  is_notation(text)
+    and are_possible(sections_in(text), stage)
+    and are_named_by(lead, in_ringing_order(sections_in(text)), stage)
 }
 
-pub spec fn Notation.can_be_rung(self, stage: Int) -> Bool {
-  every section in @sections {
+// Such a text is accepted, and gives that lead and no other.
+pub proof fn expands_to(text: Str, lead: [Change], stage: Stage) {
+  require stands_for(text, lead, stage)
+  claim parse(text).expand(stage) == lead
+
+  if parse(text) returns method and method.expand(stage) returns expanded {
+    places_decide_changes(expanded, lead, method.written_lead(), stage)
+  }
+}
+
+pub spec fn Notation.can_be_rung(self, stage: Int) -> Bool { are_possible(@sections, stage) }
+
+spec fn are_possible(sections: [[Written]], stage: Int) -> Bool {
+  every section in sections {
     every written in section { is_possible(written, stage) }
   }
 }
@@ -210,6 +224,7 @@ fn fit(written: Written, stage: Stage) -> Change {
 // Rings a section forward and then backward. Its last change is the pivot, and is rung only once.
 fn mirrored(section: [Change]) -> List<Change> {
   require section.size > 0
+  claim result == there_and_back(section)
   claim result.size == 2 * section.size - 1
   claim every at, change in section {
     result[at] == change and result[result.size - 1 - at] == change
@@ -260,16 +275,50 @@ pub fn Notation.fewest_bells(self) -> Stage {
   if has_cross and stage < changes.max_bells { stage.round_up(2) } else { stage }
 }
 
+pub spec fn are_on(stage: Int, rung: [Change]) -> Bool {
+  every change in rung { change.moves.size == stage }
+}
+
 // Writes a lead, with a comma if it's two mirrored sections.
 pub fn write(lead: [Change]) -> Text {
-  (first, second) = mirrored_sections(lead) else return write_changes(lead)
-  "{write_changes(first)},{write_changes(second)}"
+  proved require lead.size > 0, are_on(lead[0].moves.size, lead)
+  claim stands_for(result, lead, lead[0].moves.size)
+
+  // A shell takes it as one word, and it can't be mistaken for an option.
+  claim every byte in result.bytes { is_in_section(byte) or byte == ',' }
+
+  (first, second) = mirrored_sections(lead) else {
+    text = write_changes(lead)
+    proof one_section_reads_back(text, lead, lead[0].moves.size)
+    return text
+  }
+
+  (front, back) = (write_changes(first), write_changes(second))
+  proof two_sections_read_back(front, back, first, second, lead, lead[0].moves.size)
+  "{front},{back}"
+}
+
+spec fn is_in_section(byte: u8) -> Bool { byte is '0'..='9' | 'A'..='Z' | 'x' | '.' }
+
+spec fn in_full(section: [Change]) -> [Written] { section.map(change => change.still_places()) }
+
+spec fn spells(text: [u8], section: [Change]) -> Bool {
+  written_in(text) == in_full(section) and every byte in text { is_in_section(byte) }
 }
 
 fn write_changes(section: [Change]) -> Text {
+  claim spells(result, section)
+
   var text = ""
   for at, change in section {
+    invariant every byte in text.bytes { is_in_section(byte) }
+    invariant reading(utf8_chars(text)) is some(so_far)
+      and so_far.finished() == in_full(section[..at])
+      and (so_far.places.is_empty() or (at > 0 and not section[at - 1].is_cross()))
+
+    proof reads_one_more(text, '.')
     if at > 0 and not change.is_cross() and not section[at - 1].is_cross() { text.push('.') }
+    proof reads_change(text, change)
     text.add("{change}")
   }
 
@@ -279,7 +328,7 @@ fn write_changes(section: [Change]) -> Text {
 // Returns two sections that make the lead when they're mirrored, if that's any shorter.
 fn mirrored_sections(lead: [Change]) -> ([Change], [Change])? {
   claim if result is some((first, second)) {
-    first.size > 0 and second.size > 0 and mirrored(first) + mirrored(second) == lead
+    first.size > 0 and second.size > 0 and there_and_back(first) + there_and_back(second) == lead
   }
 
   // A mirrored section has an odd number of changes, so two have an even number.

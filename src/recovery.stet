@@ -57,6 +57,7 @@ fn read_rows(text: Str) -> List<WrittenRow> {
 // Returns the shortest lead that makes the rows when it's rung a whole number of times.
 fn find_lead(written: [WrittenRow]) -> List<Change> {
   require written.size >= 2
+  claim if succeeds { notation.are_on(written[0].row.stage(), result) }
 
   // Ringing the lead over and over takes each row to the next.
   claim if succeeds {
@@ -82,8 +83,12 @@ fn find_changes(written: [WrittenRow]) -> List<Change> {
     }
   }
 
+  claim if succeeds { notation.are_on(written[0].row.stage(), result) }
+
   var rung = List<Change>()
   for at in 1..written.size {
+    invariant written[at - 1].row.stage() == written[0].row.stage()
+
     (before, next) = (written[at - 1].row, written[at])
     if next.row.stage() != before.stage() {
       fail RecoveryError.wrong_size(next.line, next.row.stage(), before.stage())
@@ -108,6 +113,8 @@ fn repeats_every(size: Size, rung: [Change]) -> Bool {
 
 // Adds an option if the notation alone would open with some other row.
 fn ring_arguments(lead: [Change], opening: Row) -> Text {
+  proved require lead.size > 0, notation.are_on(opening.stage(), lead)
+
   text = notation.write(lead)
   if opening != Row.rounds(opening.stage()) { return "{text} --start {opening}" }
   read_back = notation.parse(text) catch e { panic("notation that we wrote was refused: {e}") }
