@@ -48,7 +48,7 @@ spec fn Ring.opens_with(self, row: Row, fewest_bells: Stage) -> Bool {
   if @start is some(start) {
     row.is_read_from(start) and (@bells is none or @bells == row.stage())
   } else {
-    row.stage() == (@bells else fewest_bells) and every place, bell in row.bells { bell == place }
+    row.stage() == (@bells else fewest_bells) and row.is_rounds()
   }
 }
 
@@ -187,6 +187,18 @@ fn print_truth(rung: [Row], repeats: [truth.Repeat]) {
 }
 
 fn compress(file: cli.FileOrDash?) {
+  // It prints what was recovered, and warns just when ring would stop short.
+  claim if succeeds {
+    last recovery.recover returned found and io.printed() == found.arguments.bytes + "\n"
+  }
+
+  claim if succeeds {
+    last recovery.recover returned found and match found.early_return {
+      some(line) => last Log.line(note) returned _ and note == early_return_note(line)
+      none => Log.line never called
+    }
+  }
+
   input = io.reader_or_stdin(file?.path()).read_all() catch e { fail BadInput { message: "{e}" } }
   text = input.utf8() else fail BadInput { message: "the rows aren't UTF-8 text" }
   recovered = recovery.recover(text.trim_prefix(byte_order_mark)) catch e {
@@ -194,9 +206,11 @@ fn compress(file: cli.FileOrDash?) {
   }
 
   print_lines(print => print(recovered.arguments))
-  if recovered.early_return is some(line) {
-    Log.line("bells: note: the opening row returns on line {line}, so ring would stop there")
-  }
+  if recovered.early_return is some(line) { Log.line(early_return_note(line)) }
+}
+
+fn early_return_note(line: Size) -> LogLine {
+  "bells: note: the opening row returns on line {line}, so ring would stop there"
 }
 
 fn print_lines(fill: fn(fn(Str) fails io.Error) fails io.Error) {

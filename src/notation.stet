@@ -241,14 +241,20 @@ spec fn has_room(stage: Int, section: [Written]) -> Bool {
 
 spec fn suits_cross(stage: Int) -> Bool { stage % 2 == 0 or stage == changes.max_bells }
 
-spec fn is_enough(stage: Int, sections: [Section]) -> Bool {
+spec fn is_enough(stage: Int, sections: [[Written]]) -> Bool {
   every section in sections { has_room(stage, section) }
 }
 
+spec fn is_fewest(stage: Int, sections: [[Written]]) -> Bool {
+  is_enough(stage, sections) and every fewer in 1..stage { not is_enough(fewer, sections) }
+}
+
+// The text is rung on this many bells, unless an option says otherwise.
+pub spec fn implies_stage(text: [u8], stage: Stage) -> Bool { is_fewest(stage, sections_in(text)) }
+
 // Returns the fewest bells that have every written place, and that an x can swap in pairs.
 pub fn Notation.fewest_bells(self) -> Stage {
-  claim is_enough(result, @sections)
-  claim every fewer in 1..result { not is_enough(fewer, @sections) }
+  claim is_fewest(result, @sections)
 
   var stage: Stage = 1, has_cross = false
   for number, section in @sections {

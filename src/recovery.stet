@@ -1,7 +1,11 @@
 // Recovers notation from written rows.
 import ./changes { Change, symbols }
+import ./compositions { Composition }
 import ./notation
 import ./rows { Bell, Row, RowError }
+import ./touches
+
+part proofs/recovery
 
 // A row, and the number of the line that it was written on.
 data WrittenRow { line: Size, row: Row }
@@ -31,8 +35,72 @@ pub data Recovered {
   early_return: Size?,
 }
 
+// Given these arguments, the ring command opens with this row and rings this lead.
+spec fn asks_for(arguments: [u8], lead: [Change], opening: Row) -> Bool {
+  stage = opening.stage()
+  words = arguments.parts(' ')
+  if not notation.stands_for(words[0], lead, stage) { return false }
+  if words.size == 1 {
+    return opening.is_rounds() and notation.implies_stage(words[0], stage)
+  }
+
+  if words.size != 3 { return false }
+  if words[1] == "--start" { return opening.is_read_from(words[2]) }
+  words[1] == "--bells" and words[2] == signed_decimal(stage) and opening.is_rounds()
+}
+
+// The touch agrees with the written rows, and either has them all or ends at the line `stop`.
+spec fn rings_again(rung: [Row], written: [WrittenRow], stop: Size?) -> Bool {
+  (every at in 0..min(rung.size, written.size) { rung[at] == written[at].row }) and match stop {
+    none => rung.size >= written.size
+    some(line) => 0 < rung.size < written.size and written[rung.size - 1].line == line
+  }
+}
+
+// Recovered notation rings the rows again, or says where it would stop short.
+pub proof fn recovered_notation_rings_the_rows(text: Str) {
+  claim if recover(text) returns recovered {
+    written = read_rows(text)
+    lead = find_lead(written)
+    asks_for(recovered.arguments, lead, written[0].row)
+  }
+
+  claim if recover(text) returns recovered
+      and read_rows(text) returns written
+      and find_lead(written) returns lead
+      and Composition.plain_course(lead) returns course
+      and touches.ring(written[0].row, course) returns rung {
+    rings_again(rung, written, recovered.early_return)
+  }
+
+  if recover(text) returns found
+      and read_rows(text) returns written
+      and find_lead(written) returns lead
+      and Composition.plain_course(lead) returns course
+      and touches.ring(written[0].row, course) returns rung {
+    prove every at in 1..rung.size { course.is_called_by(at) }
+    same_changes_make_same_rows(rung, written, lead, min(rung.size, written.size))
+    stops_at_early_return(rung, written, found.early_return)
+  }
+}
+
+// The line is the first on which the opening row returns before the last row, if it ever does.
+spec fn is_early_return(line: Size?, written: [WrittenRow]) -> Bool {
+  any at in 1..written.size {
+    (every earlier in 1..at { written[earlier].row != written[0].row })
+      and if at == written.size - 1 {
+        line is none
+      } else {
+        written[at].row == written[0].row and line == written[at].line
+      }
+  }
+}
+
 // Takes a row on each line that isn't blank.
 pub fn recover(text: Str) -> Recovered {
+  claim succeeds == (read_rows(text) returns given and given.size >= 2 and can_be_rung(given))
+  claim if succeeds { is_early_return(result.early_return, read_rows(text)) }
+
   written = read_rows(text)
   if written.size < 2 { fail RecoveryError.too_few_rows }
   opening = written[0].row
@@ -42,9 +110,35 @@ pub fn recover(text: Str) -> Recovered {
   }
 }
 
+// The numbers of the lines that aren't blank, up to line `last`.
+spec fn filled_lines(lines: [Str], last: Int) -> [Int] {
+  if not 0 < last <= lines.size { return [] }
+  filled_lines(lines, last - 1) + if lines[last - 1].is_blank() { [] } else { [last] }
+}
+
+spec fn are_read_from(written: [WrittenRow], lines: [Str]) -> Bool {
+  every each in written {
+    1 <= each.line <= lines.size and each.row.is_read_from(lines[each.line - 1])
+  }
+}
+
 fn read_rows(text: Str) -> List<WrittenRow> {
+  spec lines = text.lines()
+
+  claim if succeeds {
+    result.map(each => Int(each.line)) == filled_lines(lines, lines.size)
+  }
+
+  claim if succeeds { are_read_from(result, lines) }
+  claim if fails {
+    any each in lines { not each.is_blank() and Row.parse(each) fails }
+  }
+
   var written = List<WrittenRow>()
   for index, contents in text.lines() {
+    invariant written.map(each => Int(each.line)) == filled_lines(lines, index)
+    invariant are_read_from(written, lines)
+
     if contents.is_blank() { continue }
     line = index + 1
     row = Row.parse(contents) catch e { fail RecoveryError.bad_row(line, e) }
@@ -52,6 +146,10 @@ fn read_rows(text: Str) -> List<WrittenRow> {
   }
 
   written
+}
+
+spec fn can_be_rung(written: [WrittenRow]) -> Bool {
+  every at in 1..written.size { written[at - 1].row.can_lead_to(written[at].row) }
 }
 
 // Returns the shortest lead that makes the rows when it's rung a whole number of times.
@@ -84,10 +182,12 @@ fn find_changes(written: [WrittenRow]) -> List<Change> {
   }
 
   claim if succeeds { notation.are_on(written[0].row.stage(), result) }
+  claim succeeds == can_be_rung(written)
 
   var rung = List<Change>()
   for at in 1..written.size {
     invariant written[at - 1].row.stage() == written[0].row.stage()
+    invariant can_be_rung(written[..at])
 
     (before, next) = (written[at - 1].row, written[at])
     if next.row.stage() != before.stage() {
@@ -114,8 +214,12 @@ fn repeats_every(size: Size, rung: [Change]) -> Bool {
 // Adds an option if the notation alone would open with some other row.
 fn ring_arguments(lead: [Change], opening: Row) -> Text {
   proved require lead.size > 0, notation.are_on(opening.stage(), lead)
+  claim asks_for(result, lead, opening)
 
   text = notation.write(lead)
+  proof rows.spelling_reads_back(opening)
+  proof splits_into_words(text, "--start", opening.spelling())
+  proof splits_into_words(text, "--bells", signed_decimal(opening.stage()))
   if opening != Row.rounds(opening.stage()) { return "{text} --start {opening}" }
   read_back = notation.parse(text) catch e { panic("notation that we wrote was refused: {e}") }
   if read_back.fewest_bells() == opening.stage() {

@@ -1,6 +1,8 @@
 // A row is the order in which the bells ring once each.
 import ./changes { Change, Move, Place, Stage, max_bells, symbols }
 
+part proofs/rows
+
 // A bell's number, counted from 0.
 pub type Bell = u8 where it < max_bells
 
@@ -21,6 +23,10 @@ pub proof fn no_bell_is_missing(row: Row) {
   }
 
   pigeonhole_in_range(row.bells, bell => bell, 0, row.bells.size)
+}
+
+pub spec fn Row.is_rounds(self) -> Bool {
+  every place, bell in @bells { bell == place }
 }
 
 pub fn Row.rounds(stage: Stage) -> Row {
@@ -121,10 +127,20 @@ pub fn Row.after(self, change: Change) -> Row {
 // This bell moves more than one place.
 pub data Jump { bell: Bell }
 
+// The rows have the same bells, and none moves more than one place.
+pub spec fn Row.can_lead_to(self, next: Row) -> Bool {
+  next.bells.size == @bells.size and every from, bell in @bells {
+    every to, other in next.bells {
+      if bell == other { from - 1 <= to <= from + 1 }
+    }
+  }
+}
+
 // Returns the change that leads from this row to the next.
 pub fn Row.change_to(self, next: Row) -> Change {
   require next.bells.size == @bells.size
   claim if succeeds { result.moves.size == @bells.size and @after(result) == next }
+  claim succeeds == @can_lead_to(next)
 
   // Rows are refused only for a bell that does move more than one place.
   claim if fails Jump { bell } {
@@ -141,6 +157,9 @@ pub fn Row.change_to(self, next: Row) -> Change {
       continue
     }
 
+    proof no_bell_jumps(self, next, place, next.place_of(@bells[place]))
+    proof no_bell_jumps(self, next, @place_of(next.bells[place]), place)
+
     // The places before this one are settled, so its bell can only have swapped with the next.
     if next.bells.get(place + 1) != @bells[place] { fail Jump { bell: @bells[place] } }
     if next.bells[place] != @bells[place + 1] { fail Jump { bell: next.bells[place] } }
@@ -151,6 +170,19 @@ pub fn Row.change_to(self, next: Row) -> Change {
 }
 
 pub spec fn Row.spelling(self) -> [u8] { @bells.map(bell => symbols[bell]) }
+
+pub proof fn spelling_reads_back(row: Row) {
+  claim row.is_read_from(row.spelling())
+  claim not row.spelling().has(' ')
+
+  prove every bell in row.bells {
+    names_bell(symbols[bell], bell) and '0' <= symbols[bell] <= 'Z'
+  } by {
+    changes.symbol_names_its_place(bell)
+  }
+
+  symbols_are_kept(row.spelling())
+}
 
 pub Row is Shown {
   fn text(self) -> Text {
