@@ -103,6 +103,15 @@ test "ring says what's wrong with a call" with scenarios {
       == refuses("--call b: there's no place 8 on 6 bells")
     expect run_command("ring x16 --calling pb")
       == refuses("--calling: 'b' is neither p, for a plain lead, nor a call that --call defines")
+    expect run_command("ring x16 --call p=14 --calling p")
+      == refuses("--call p: a call's name is one letter, other than p")
+    expect run_command("ring x16 --call b=14@3 --calling b")
+      == refuses("--call b: @ needs the number of a change in the lead, from 1 to 2")
+    expect run_command("ring x16 --call b=x14@2 --calling b")
+      == refuses("--call b: its changes don't fit in the lead")
+    expect run_command("ring x16 --call b=14 --call B=12 --calling b")
+      == refuses("--calling: call 'b' is defined twice")
+    expect run_command("ring x16 --calling ' '") == refuses("--calling: there are no leads")
   })
 }
 
@@ -114,6 +123,11 @@ test "ring says what's wrong with its input" with scenarios {
       == refuses("notation: place 1 can't follow place 6 in one change. Is a dot missing?")
     expect run_command("ring x13")
       == refuses("notation: 13 leaves the bell in place 2 nobody to swap with")
+    expect run_command("ring .") == refuses("notation: there are no changes")
+    expect run_command("ring x16,") == refuses("notation: a comma needs changes on both sides")
+    expect run_command("ring x --start ' '") == refuses("--start: a row needs at least one bell")
+    expect run_command("ring x --start 12x") == refuses("--start: 'x' isn't a bell")
+    expect run_command("ring x --start 1245") == refuses("--start: bell 3 is missing")
     expect run_command("ring x --start 1224") == refuses("--start: bell 2 is there twice")
     expect run_command("ring x --start 1234 -n 6")
       == refuses("--start has 4 bells, but --bells is 6")
@@ -143,6 +157,11 @@ test "compress reads a file, and says what's wrong with it" with scenarios {
     expect run_command("compress missing") == refuses("\"missing\": no such file or folder")
     expect run_command("compress -", input: "123\n312")
       == refuses("line 2: bell 3 moves more than one place")
+    expect run_command("compress", input: "123")
+      == refuses("it takes at least two rows to make a change")
+    expect run_command("compress", input: "123\n\n122") == refuses("line 3: bell 2 is there twice")
+    expect run_command("compress", input: "123\n21")
+      == refuses("line 2: this row has 2 bells, but the first has 3")
     expect run_command("compress", input: [0xff]) == refuses("the rows aren't UTF-8 text")
     expect run_command("compress", input: "12\n21\n12\n21") == CommandResult {
       stdout: "x\n",

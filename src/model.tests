@@ -170,13 +170,13 @@ fn Request.lead(self) -> Changes {
   @sections.flat_map(section => section + section.reversed()[1..])
 }
 
-fn Request.opening(self) -> List<Int> {
-  if @start is some(row) { return row }
-  lead = @lead()
+fn fewest_bells(lead: Changes) -> Int {
   highest = lead.flat_map(named => named).max() else 1
   needs_partner = lead.any(named => named.is_empty()) and highest % 2 == 1 and highest < 33
-  rounds(@bells else if needs_partner { highest + 1 } else { highest })
+  if needs_partner { highest + 1 } else { highest }
 }
+
+fn Request.opening(self) -> List<Int> { @start else rounds(@bells else fewest_bells(@lead())) }
 
 // A row, and the call, if any, that began with the change that made it.
 data Rung { row: List<Int>, call: Text? = none }
@@ -346,4 +346,74 @@ fn even_section(edit rng: random.Rng) -> Section {
 
 fn even_picks(edit rng: random.Rng, fewest: Size, most: Size) -> List<Pick> {
   List.filled_by(fewest + rng.below(most - fewest + 1), _ => Pick(rng.below(100)))
+}
+
+// The shortest lead that makes the changes when it's rung a whole number of times.
+fn shortest_lead(changes: [Text]) -> List<Text> {
+  for size in 1..changes.size {
+    if changes[size..] + changes[..size] == changes { return changes[..size] }
+  }
+
+  changes
+}
+
+fn dotted(changes: [Text]) -> Text { changes.join(".").replace(".x", "x").replace("x.", "x") }
+
+// The comma goes as late as it can.
+fn model_notation(lead: [Text]) -> Text {
+  for comma in reverse 1..lead.size {
+    (front, back) = (lead[..comma], lead[comma..])
+    if lead.size == 2 or front.size % 2 == 0 or back.size % 2 == 0 { continue }
+    if front.reversed() == front and back.reversed() == back {
+      return "{dotted(front[..front.size / 2 + 1])},{dotted(back[..back.size / 2 + 1])}"
+    }
+  }
+
+  dotted(lead)
+}
+
+fn model_arguments(rows: [List<Int>]) -> Text {
+  bells = rows[0].size
+  lead = shortest_lead(List.filled_by(rows.size - 1, at => change_between(rows[at], rows[at + 1])))
+  notation = model_notation(lead)
+  if rows[0] != rounds(bells) { return "{notation} --start {spell(rows[0])}" }
+  named = lead.map(change => rounds(bells).filter(place => change.contains(symbol(place))))
+  if fewest_bells(named) == bells { notation } else { "{notation} --bells {bells}" }
+}
+
+// Rows that needn't come round, or end with a lead. A blank line goes before each row that's
+// picked.
+data Walk { lead: Section, length: Pick, shuffle: List<Pick>, blanks: List<Pick> }
+
+fn check_walk(walk: Walk, bells: Bells) {
+  lead = pick_changes(walk.lead, bells, only_possible: true)
+  var rows: List<List<Int>> = [shuffled(walk.shuffle, bells)], lines = List<Text>(), note = ""
+  for at in 0..=walk.length {
+    rows.push(next_row(rows[at], lead[at % lead.size]) else panic("the changes are possible"))
+  }
+
+  var rung_again = rows.map(spell)
+  for at, row in rows {
+    if walk.blanks.any(pick => pick == at) { lines.push(" ") }
+    lines.push(spell(row))
+    if note.is_empty() and 0 < at < rows.size - 1 and row == rows[0] {
+      note = "bells: note: the opening row returns on line {lines.size}, so ring would stop there\n"
+      rung_again.truncate(at + 1)
+    }
+  }
+
+  arguments = model_arguments(rows)
+  expect run_command("compress", input: as_lines(lines))
+    == CommandResult { stdout: "{arguments}\n", stderr: note }
+
+  printed = run_command("ring {arguments} --only rows").stdout
+  expect printed.starts_with(as_lines(rung_again))
+  expect note.is_empty() or printed == as_lines(rung_again)
+}
+
+test "compress matches the model" (walk: Walk, few: FewBells, bells: Bells) with scenarios {
+  scenarios.run(main.main, autostart: false, () => {
+    check_walk(walk, few)
+    check_walk(walk, bells)
+  })
 }
