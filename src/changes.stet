@@ -24,7 +24,7 @@ pub spec fn is_space(code: Int) -> Bool {
 
 // No two places share a symbol, and none has one that notation uses for something else.
 pub proof fn symbol_names_its_place(place: Place) {
-  claim place_named(symbols[place]) == place by { cases place }
+  claim place_named(symbols[place]) == place
   claim symbols[place] is '0'..='9' | 'A'..='W' | 'Y' | 'Z'
 }
 
@@ -130,10 +130,10 @@ pub fn Change.from_places(named: [Place], stage: Stage) -> Change {
   spec var passed = 0  // How many of the named places have their moves.
   if named.first() is some(first) and first % 2 == 1 { moves.push(:stay) }
   while moves.size < stage {
-    invariant moves.size <= stage and is_paired(moves)
-    invariant 0 <= passed <= named.size
     invariant every at, each in named { (each < moves.size) == (at < passed) }
     invariant every at in 1..passed { (named[at] - named[at - 1]) % 2 == 1 }
+
+    // The moves so far are the ones that the rule asks for.
     invariant every done, move in moves { (move is :stay) == stays(done, named, stage) }
 
     // The bells since the last one that stayed have all been paired.
@@ -145,7 +145,6 @@ pub fn Change.from_places(named: [Place], stage: Stage) -> Change {
       }
 
     place = moves.size
-    prove named.has(place) == (passed < named.size and named[passed] == place)
     if named.has(place) or place == stage - 1 {
       spec passed += if named.has(place) { 1 } else { 0 }
       moves.push(:stay)

@@ -199,7 +199,6 @@ pub fn Composition.called(lead: [Change], calls: [Call], letters: Str) -> Compos
   }
 
   for letter in letters.lower_ascii().chars {
-    invariant calling.size <= named.size
     invariant _rest.chars.remaining().filter(each => not each.is_space()) == named[calling.size..]
     invariant every at, called in calling { is_named(called, named[at]) }
     invariant every called in calling {

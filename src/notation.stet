@@ -87,7 +87,6 @@ pub fn parse(text: Str) -> Notation {
   var sections = List<Section>()
   for part in text.split(',') {
     invariant sections.size <= parts.size and _rest.remaining() == parts[sections.size..]
-    invariant every at, done in sections { done == written_in(parts[at]) }
 
     section = Section.of(parse_changes(part))
       else fail if text.has(',') { NotationError.empty_section } else { NotationError.no_changes }
@@ -107,7 +106,6 @@ fn parse_changes(text: Str) -> List<Written> {
     invariant reading(codes[..at]) == Reading { written, places }
     invariant all_rising(written) and changes.is_rising(places)
 
-    prove codes[at] == Int(symbol)
     prove reading(codes[..at + 1]) == Reading { written, places }.after(Int(symbol))
     proof refusal_is_final(codes, at + 1)
     is_cross = symbol is 'x' | 'X' | '-'
@@ -189,10 +187,6 @@ pub fn Notation.expand(self, stage: Stage) -> List<Change> {
 
   var expanded = List<Change>()
   for at, section in @sections {
-    invariant every done in @sections[..at] {
-      every written in done { is_possible(written, stage) }
-    }
-
     invariant if @sections.size == 1 and at == 1 {
       are_named_by(expanded, @sections[0], stage)
     } else {
@@ -200,7 +194,6 @@ pub fn Notation.expand(self, stage: Stage) -> List<Change> {
     }
 
     fitted = section.map(written => fit(written, stage))
-    prove are_named_by(fitted, section, stage)
     expanded.append(if @sections.size > 1 { mirrored(fitted) } else { fitted })
   }
 
@@ -258,11 +251,6 @@ pub fn Notation.fewest_bells(self) -> Stage {
 
   var stage: Stage = 1, has_cross = false
   for number, section in @sections {
-    invariant every bells: Stage {
-      is_enough(bells, @sections[..number])
-        == (bells >= stage and (suits_cross(bells) or not has_cross))
-    }
-
     for at, written in section {
       invariant every bells: Stage {
         (is_enough(bells, @sections[..number]) and has_room(bells, section[..at]))

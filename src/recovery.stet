@@ -78,7 +78,6 @@ pub proof fn recovered_notation_rings_the_rows(text: Str) {
       and find_lead(written) returns lead
       and Composition.plain_course(lead) returns course
       and touches.ring(written[0].row, course) returns rung {
-    prove every at in 1..rung.size { course.is_called_by(at) }
     same_changes_make_same_rows(rung, written, lead, min(rung.size, written.size))
     stops_at_early_return(rung, written, found.early_return)
   }
@@ -136,9 +135,6 @@ fn read_rows(text: Str) -> List<WrittenRow> {
 
   var written = List<WrittenRow>()
   for index, contents in text.lines() {
-    invariant written.map(each => Int(each.line)) == filled_lines(lines, index)
-    invariant are_read_from(written, lines)
-
     if contents.is_blank() { continue }
     line = index + 1
     row = Row.parse(contents) catch e { fail RecoveryError.bad_row(line, e) }
@@ -186,9 +182,6 @@ fn find_changes(written: [WrittenRow]) -> List<Change> {
 
   var rung = List<Change>()
   for at in 1..written.size {
-    invariant written[at - 1].row.stage() == written[0].row.stage()
-    invariant can_be_rung(written[..at])
-
     (before, next) = (written[at - 1].row, written[at])
     if next.row.stage() != before.stage() {
       fail RecoveryError.wrong_size(next.line, next.row.stage(), before.stage())

@@ -175,12 +175,6 @@ pub proof fn spelling_reads_back(row: Row) {
   claim row.is_read_from(row.spelling())
   claim not row.spelling().has(' ')
 
-  prove every bell in row.bells {
-    names_bell(symbols[bell], bell) and '0' <= symbols[bell] <= 'Z'
-  } by {
-    changes.symbol_names_its_place(bell)
-  }
-
   symbols_are_kept(row.spelling())
 }
 

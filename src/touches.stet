@@ -31,6 +31,12 @@ pub fn ring(opening: Row, composition: Composition) -> List<Row> {
   fewest_changes = composition.fewest_changes()
   var rung: List<Row> = [opening]
   loop {
+    // Stating this saves the prover a long search.
+    invariant every row in rung { row.bells.size == opening.bells.size }
+    invariant every at in 1..rung.size {
+      rung[at] == rung[at - 1].after(composition.change(at - 1))
+    }
+
     done = rung.size - 1
     rung.push(rung[done].after(composition.change(done)))
     if done + 1 >= fewest_changes and rung[done + 1] == opening { return rung }

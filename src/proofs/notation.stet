@@ -13,8 +13,6 @@ proof fn reads_one_more(text: [u8], byte: u8) {
   claim is_utf8(text + [byte])
   claim reading(utf8_chars(text)) is some(so_far)
     and reading(utf8_chars(text + [byte])) == so_far.after(byte)
-
-  utf8_push(text, byte)
 }
 
 proof fn reads_places(text: [u8], places: [Place]) {
@@ -48,9 +46,6 @@ proof fn reads_change(text: [u8], change: Change) {
     and now.places.is_empty() == change.is_cross()
 
   changes.still_places_name_it(change)
-  prove every place in change.still_places() { is_in_section(symbols[place]) } by {
-    changes.symbol_names_its_place(place)
-  }
 
   if change.is_cross() {
     reads_one_more(text, 'x')
@@ -75,8 +70,6 @@ proof fn one_section_reads_back(text: [u8], lead: [Change], stage: Int) {
   require lead.size > 0, are_on(stage, lead), spells(text, lead)
   claim stands_for(text, lead, stage)
 
-  parts_one(text, ',')
-  prove sections_in(text) == [in_full(lead)]
   full_places_name_them(lead, stage)
 }
 
@@ -94,9 +87,6 @@ proof fn two_sections_read_back(
   claim stands_for(front + [','] + back, lead, stage)
 
   parts_join(front, ',', back)
-  prove sections_in(front + [','] + back) == [in_full(first), in_full(second)]
-  prove every at, change in first { lead[at] == change }
-  prove every at, change in second { lead[2 * first.size - 1 + at] == change }
   full_places_name_them(first, stage)
   full_places_name_them(second, stage)
   prove all_mirrored([in_full(first), in_full(second)])

@@ -19,9 +19,6 @@ proof fn splits_into_words(text: [u8], option: [u8], value: [u8]) {
   require not text.has(' '), not option.has(' '), not value.has(' ')
   claim text.parts(' ') == [text]
   claim (text + [' '] + option + [' '] + value).parts(' ') == [text, option, value]
-
-  parts_join(text, ' ', option)
-  parts_join(text + [' '] + option, ' ', value)
 }
 
 proof fn stops_at_early_return(rung: [Row], written: [WrittenRow], line: Size?) {
