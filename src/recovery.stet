@@ -160,6 +160,14 @@ fn find_lead(written: [WrittenRow]) -> List<Change> {
     }
   }
 
+  // It's rung a whole number of times, and no shorter lead could be.
+  claim if succeeds {
+    all = find_changes(written)
+    all.size % result.size == 0 and every shorter in 1..result.size {
+      all.size % shorter != 0 or not repeats_every(shorter, all)
+    }
+  }
+
   rung = find_changes(written)
   for size in 1..rung.size {
     if rung.size % size == 0 and repeats_every(size, rung) { return rung[..size] }

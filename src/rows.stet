@@ -114,6 +114,11 @@ pub fn Row.after(self, change: Change) -> Row {
   // Each bell makes the move that the change gives its place.
   claim every place, bell in @bells { result.bells[place + change.moves[place].step] == bell }
 
+  // A bell keeps its place only if the change has it stay.
+  claim every place, bell in @bells {
+    (result.bells[place] == bell) == (change.moves[place] is :stay)
+  }
+
   // No bell moves more than one place.
   claim every from, bell in @bells {
     every to, other in result.bells {
