@@ -10,6 +10,9 @@
   Ringing plain leads from there might never bring the opening row back.
 - **What if the opening row returns before the calling is done?** We ring on, and count that row as
   a repeat. Stopping there would call a touch true without having rung its calls.
+- **Should `ring` read notation from a file?** It takes an argument, so recovered notation that's
+  longer than the system allows for one can't be rung again, and `compress` doesn't warn of that.
+  That falls short of rule 6, but only far beyond any touch that people ring.
 
 ## Rules that must always hold
 1. Every row has each bell exactly once.

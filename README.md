@@ -52,20 +52,51 @@ The exit code is 0 for a true touch or recovered notation, 1 for a false touch, 
 
 ## What's proved, and what's tested
 
-Proved, for every input:
-- Every row has each bell exactly once, and a change moves no bell more than one place.
-- In a change, the named places stay still. No other inside place does, and an outside one does only
-  where the pairing needs it.
-- Given a lead and a calling, each row follows from the one before by the lead's change or the
-  call's. Ringing stops only at the opening row, and not before every call has begun.
-- Every repeat before the final return is found, and each one that's found is real.
-- The lead that's recovered from rows takes each of them to the next, and folding it at a comma loses
-  nothing. A bell that's said to move more than one place really does.
+These are proved for every input, of a run that finishes. The numbers are those of the rules in
+NOTES.md.
 
-Only tested, by well-known methods and against a separate model:
-- reading and writing notation, calls and rows as text, and which notation is refused;
-- that ringing comes to an end, and does so at the first return after the calling;
-- that the recovered lead is the shortest, and gets a comma whenever one would shorten it;
-- all that's printed, including the verdict's wording and the path, and the exit codes.
+1. Every row has each bell exactly once.
+2. A change moves no bell more than one place.
+3. The bells in the written places stay still. An outside one stays too just where the pairing needs
+   it, and all the others move. Rising places are refused only if one is beyond the last bell, or an
+   odd number of bells lies between two of them. Every possible change can be written.
+4. The touch is the one that was asked for.
+   - It opens with `--start`, or with rounds on `--bells` or the fewest bells that the notation needs.
+   - Its lead has the written changes in order, and its sections are mirrored just if there's a comma.
+   - Each lead has the call that its letter names, at the lead end or where `@` puts it.
+   - Each row follows from the one before by the lead's change or the call's.
+   - It stops at the first return of the opening row once every lead and call of the calling has begun.
+   - `--only rows` prints exactly its rows.
+5. The table and `--only truth` end with a line for each repeat, and then the verdict. Each repeat is
+   listed once, in order, against its row's first ringing. The verdict begins with True just if no row
+   repeats before the final return. Once a touch is rung, the exit code is 0 if it's true and 1 if it's
+   false, unless output is lost.
+6. What `compress` prints, with its `--bells` or `--start`, stands for a touch that rings the given
+   rows again. It writes a note just if that touch would stop short, and finds the line where it would.
+   No shorter lead makes the rows in a whole number of leads. Well-formed rows are refused only if
+   there are fewer than two, they differ in size, or a bell moves more than one place.
+
+The readers of notation, calls, callings and rows are each proved to accept all that's valid, and
+nothing else.
+
+The proofs start from the options once they've been taken from the command line, and from the text
+that `compress` has read. These are only tested, by well-known methods, and against a separate model
+that tries every option on 1 to 33 bells (src/model.tests):
+- reading the command line, a file or standard input, and so handing `compress`'s output to `ring`;
+- that the command as a whole accepts a valid request, and doesn't panic;
+- that ringing comes to an end;
+- the table's own lines, the path and the choice of its bell, and the counts in the verdict;
+- the wording of the note and of each refusal, and exit codes 2 and 3;
+- that recovered notation gets a comma whenever one would shorten it, and an option only if it needs
+  one.
+
+Checked on every run, where only a bug could fail the check and cause a panic: that the opening row,
+the lead and the calls have the same number of bells, and any index or sum that isn't proved to be in
+range.
+
+## Limits
 
 A touch is held in memory, at about 100 bytes a row. Three million rows take a second or two.
+
+`ring` takes its notation as one argument, which Linux limits to 128 KB. That's enough for an extent
+of eight bells, but `compress` can print more, and the system then refuses to start `ring`.
