@@ -61,20 +61,23 @@ NOTES.md.
    it, and all the others move. Rising places are refused only if one is beyond the last bell, or an
    odd number of bells lies between two of them. Every possible change can be written.
 4. The touch is the one that was asked for.
-   - It opens with `--start`, or with rounds on `--bells` or the fewest bells that the notation needs.
-   - Its lead has the written changes in order, and its sections are mirrored just if there's a comma.
+   - It opens with `--start`, or with rounds on `--bells` or the fewest bells that the notation
+     needs.
+   - Its lead has the written changes in order, and its sections are mirrored just if there's a
+     comma.
    - Each lead has the call that its letter names, at the lead end or where `@` puts it.
    - Each row follows from the one before by the lead's change or the call's.
-   - It stops at the first return of the opening row once every lead and call of the calling has begun.
+   - It stops at the first return of the opening row once every lead and call of the calling has
+     begun.
    - `--only rows` prints exactly its rows.
-5. The table and `--only truth` end with a line for each repeat, and then the verdict. Each repeat is
-   listed once, in order, against its row's first ringing. The verdict begins with True just if no row
-   repeats before the final return. Once a touch is rung, the exit code is 0 if it's true and 1 if it's
-   false, unless output is lost.
+5. The table and `--only truth` end with a line for each repeat, and then the verdict. Each repeat
+   is listed once, in order, against its row's first ringing. The verdict begins with True just if
+   no row repeats before the final return. Once a touch is rung, the exit code is 0 if it's true and
+   1 if it's false, unless output is lost.
 6. What `compress` prints, with its `--bells` or `--start`, stands for a touch that rings the given
-   rows again. It writes a note just if that touch would stop short, and finds the line where it would.
-   No shorter lead makes the rows in a whole number of leads. Well-formed rows are refused only if
-   there are fewer than two, they differ in size, or a bell moves more than one place.
+   rows again. It writes a note just if that touch would stop short, and finds the line where it
+   would. No shorter lead makes the rows in a whole number of leads. Well-formed rows are refused
+   only if there are fewer than two, they differ in size, or a bell moves more than one place.
 
 The readers of notation, calls, callings and rows are each proved to accept all that's valid, and
 nothing else.
@@ -91,8 +94,8 @@ that tries every option on 1 to 33 bells (src/model.tests):
   one.
 
 Checked on every run, where only a bug could fail the check and cause a panic: that the opening row,
-the lead and the calls have the same number of bells, and any index or sum that isn't proved to be in
-range.
+the lead and the calls have the same number of bells, and any index or sum that isn't proved to be
+in range.
 
 ## Limits
 

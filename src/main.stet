@@ -146,6 +146,12 @@ fn ring(text: Str, options: Ring) -> u8 {
       and out.ends_with(report.repeat_lines(rung, repeats) + verdict + "\n")
   }
 
+  // With --only truth, nothing comes before those.
+  claim if succeeds and options.only is some(:truth) {
+    last truth.find_repeats(rung) returned repeats
+      and io.printed() == report.repeat_lines(rung, repeats) + report.verdict(rung, repeats) + "\n"
+  }
+
   method = notation.parse(text) catch e { fail BadInput { message: "notation: {e}" } }
   opening = opening_row(options, method.fewest_bells())
   lead = method.expand(opening.stage()) catch e { fail BadInput { message: "notation: {e}" } }
