@@ -115,6 +115,13 @@ test "ring says what's wrong with a call" with scenarios {
   })
 }
 
+test "a second calling doesn't quietly replace the first" with scenarios {
+  with_tool(() => {
+    expect run_command("ring x16x16x16,12 --call b=14 --calling bbb --calling pb --only truth")
+      == refuses("--calling was given twice (see --help)")
+  })
+}
+
 test "ring says what's wrong with its input" with scenarios {
   with_tool(() => {
     expect run_command("ring x18 -n 6") == refuses("notation: there's no place 8 on 6 bells")
