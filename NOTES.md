@@ -34,6 +34,7 @@
 - The number of bells comes from `--start`, `--bells` or the notation, and never from a call.
 - A call is named by one letter, in either case. It has to fit in one lead, and `--call` without
   `--calling` is refused.
+- An option that's given twice is refused, apart from `--call`.
 - `--only` doesn't change the exit code, so a false touch exits with 1 even with `--only rows`.
 - `--path` takes a bell's number or its symbol, as in `11` or `E`. `--only path` prints numbers, and
   each line begins with the place that the one before it ended in.

@@ -239,7 +239,7 @@ fn main() -> u8 {
     result == 3 or result == if truth.is_true(rung) { 0 } else { 1 }
   }
 
-  command = cli.read<Command>("bells") catch e { return cli.report(e) }
+  command = cli.read<Command>("bells", reject_repeats: true) catch e { return cli.report(e) }
   run(command) catch e {
     match e {
       BadInput(bad) => io.report(2, "bells: {system.unquoted_line(bad.message)}")

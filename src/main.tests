@@ -122,6 +122,18 @@ test "a second calling doesn't quietly replace the first" with scenarios {
   })
 }
 
+test "no option but --call can be given twice" with scenarios {
+  (options, name) = each(
+    ("-n 6 --bells 8", "--bells"),
+    ("--start 2134 --start 1234", "--start"),
+    ("-p 1 -p 2", "--path"),
+    ("--only rows --only truth", "--only"),
+  )
+  with_tool(() => {
+    expect run_command("ring x14 {options}") == refuses("{name} was given twice (see --help)")
+  })
+}
+
 test "ring says what's wrong with its input" with scenarios {
   with_tool(() => {
     expect run_command("ring x18 -n 6") == refuses("notation: there's no place 8 on 6 bells")
