@@ -19,6 +19,13 @@ notation=$("$PROGRAM" compress extent)
 cmp extent rung
 test "$("$PROGRAM" ring "$notation" --only truth)" = 'True: 40,320 changes on 8 bells, and no row repeats.'
 
+# With six rows rung backward it's still an extent, but has no symmetry to shorten its notation.
+awk '{ rows[NR] = $0 }
+END { for (at = 1; at <= NR; at++) print rows[102 <= at && at <= 107 ? 209 - at : at] }' extent > uneven
+"$PROGRAM" compress uneven > notation 2> note
+test "$(wc -c < notation)" -gt 280000
+grep -q 'too long' note
+
 # On the most bells, a cycle of 31 and a swap of the other two come round after 62 leads.
 test "$("$PROGRAM" ring WYZ.1 --only truth)" = 'True: 124 changes on 33 bells, and no row repeats.'
 
