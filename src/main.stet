@@ -192,10 +192,20 @@ fn print_truth(rung: [Row], repeats: [truth.Repeat]) {
   print_lines(print => print(report.verdict(rung, repeats)))
 }
 
+// Linux starts a program only if each argument, with the zero that ends it, fits in 128 KB.
+spec fn can_be_passed(arguments: [u8]) -> Bool {
+  every word in arguments.parts(' ') { word.size + 1 <= 128 * 1024 }
+}
+
 fn compress(file: cli.FileOrDash?) {
-  // It prints what was recovered, and warns just when ring would stop short.
   claim if succeeds {
     last recovery.recover returned found and io.printed() == found.arguments.bytes + "\n"
+  }
+
+  // If it says nothing more, ring can be started with those arguments, and rings all the rows.
+  claim if succeeds {
+    last recovery.recover returned found
+      and (Log.line never called) == (can_be_passed(found.arguments) and found.early_return is none)
   }
 
   claim if succeeds {

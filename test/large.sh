@@ -26,6 +26,26 @@ END { for (at = 1; at <= NR; at++) print rows[102 <= at && at <= 107 ? 209 - at 
 test "$(wc -c < notation)" -gt 280000
 grep -q 'too long' note
 
+# Prints rows whose notation, 14.12xxx…, has this many bytes. They need a --start as well.
+rows_for_bytes() {
+  awk -v bytes="$1" 'BEGIN {
+    print "4321\n4231"
+    for (at = 5; at <= bytes; at++) print (at % 2 ? "4213" : "2431")
+  }'
+}
+
+# The longest notation that gets no note can really be rung.
+rows_for_bytes 131071 > longest
+arguments=$("$PROGRAM" compress longest 2> note)
+test ! -s note
+code=0
+"$PROGRAM" ring $arguments --only rows > rung || code=$?
+test "$code" = 1
+head -n "$(wc -l < longest)" rung | cmp - longest
+
+rows_for_bytes 131072 | "$PROGRAM" compress > notation 2> note
+grep -q 'too long' note
+
 # On the most bells, a cycle of 31 and a swap of the other two come round after 62 leads.
 test "$("$PROGRAM" ring WYZ.1 --only truth)" = 'True: 124 changes on 33 bells, and no row repeats.'
 
