@@ -11,8 +11,8 @@
 - **What if the opening row returns before the calling is done?** We ring on, and count that row as
   a repeat. Stopping there would call a touch true without having rung its calls.
 - **Should `ring` read notation from a file?** It takes an argument, so recovered notation that's
-  longer than the system allows for one can't be rung again, and `compress` doesn't warn of that.
-  That falls short of rule 6, but only far beyond any touch that people ring.
+  longer than 128 KB can't be rung again, and `compress` can only say so. An extent of eight bells
+  can be that long.
 
 ## Rules that must always hold
 1. Every row has each bell exactly once.
@@ -22,8 +22,8 @@
 4. The ringing follows my notation and my calls, and stops when the opening row returns.
 5. A touch is called true only if no row repeats before the final return, and I'm told of every
    repeat.
-6. Notation that's recovered from my rows rings those rows again, or I'm told where it would stop
-   short.
+6. Notation that's recovered from my rows rings those rows again, or I'm told that it's too long to
+   give to `ring`, or where it would stop short.
 
 ## Other rules
 - The opening row is row 0. A repeat is reported against the first time that its row was rung.

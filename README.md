@@ -75,9 +75,10 @@ NOTES.md.
    no row repeats before the final return. Once a touch is rung, the exit code is 0 if it's true and
    1 if it's false, unless output is lost.
 6. What `compress` prints, with its `--bells` or `--start`, stands for a touch that rings the given
-   rows again. It writes a note just if that touch would stop short, and finds the line where it
-   would. No shorter lead makes the rows in a whole number of leads. Well-formed rows are refused
-   only if there are fewer than two, they differ in size, or a bell moves more than one place.
+   rows again. It writes one note just if the notation is too long for an argument, and another just
+   if the touch would stop short, and it finds the line where it would. No shorter lead makes the
+   rows in a whole number of leads. Well-formed rows are refused only if there are fewer than two,
+   they differ in size, or a bell moves more than one place.
 
 The readers of notation, calls, callings and rows are each proved to accept all that's valid, and
 nothing else.
@@ -89,7 +90,7 @@ that tries every option on 1 to 33 bells (src/model.tests):
 - that the command as a whole accepts a valid request, and doesn't panic;
 - that ringing comes to an end;
 - the table's own lines, the path and the choice of its bell, and the counts in the verdict;
-- the wording of the note and of each refusal, and exit codes 2 and 3;
+- the wording of each note and refusal, and exit codes 2 and 3;
 - that recovered notation gets a comma whenever one would shorten it, and an option only if it needs
   one.
 
@@ -101,5 +102,6 @@ in range.
 
 A touch is held in memory, at about 100 bytes a row. Three million rows take a second or two.
 
-`ring` takes its notation as one argument, which Linux limits to 128 KB. That's enough for an extent
-of eight bells, but `compress` can print more, and the system then refuses to start `ring`.
+`ring` takes its notation as one argument, which Linux limits to 128 KB. That's enough for any
+extent of seven bells, but one of eight can need more. `compress` prints longer notation in full,
+with a note on standard error that it can't be given to `ring`, and exits with 0.

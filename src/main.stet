@@ -40,6 +40,7 @@ Ring is cli.Cli {
 }
 
 const byte_order_mark = "\u{feff}"
+const max_argument_bytes = 131_071  // This is Linux's limit.
 
 // What the user gave can't be used.
 type BadInput { message: Text }
@@ -197,6 +198,11 @@ spec fn can_be_passed(arguments: [u8]) -> Bool {
   every word in arguments.parts(' ') { word.size + 1 <= 128 * 1024 }
 }
 
+spec fn notes_on(found: recovery.Recovered) -> [LogLine] {
+  on_size: [LogLine] = if can_be_passed(found.arguments) { [] } else { [too_long_note()] }
+  if found.early_return is some(line) { on_size + [early_return_note(line)] } else { on_size }
+}
+
 fn compress(file: cli.FileOrDash?) {
   claim if succeeds {
     last recovery.recover returned found and io.printed() == found.arguments.bytes + "\n"
@@ -208,11 +214,10 @@ fn compress(file: cli.FileOrDash?) {
       and (Log.line never called) == (can_be_passed(found.arguments) and found.early_return is none)
   }
 
+  // Each note is written just when it applies.
   claim if succeeds {
-    last recovery.recover returned found and match found.early_return {
-      some(line) => last Log.line(note) returned _ and note == early_return_note(line)
-      none => Log.line never called
-    }
+    last recovery.recover returned found
+      and Log.line.calls.map(call => call.args.s) == notes_on(found)
   }
 
   input = io.reader_or_stdin(file?.path()).read_all() catch e { fail BadInput { message: "{e}" } }
@@ -222,7 +227,15 @@ fn compress(file: cli.FileOrDash?) {
   }
 
   print_lines(print => print(recovered.arguments))
+  if recovered.arguments.split(' ').any(word => word.size > max_argument_bytes) {
+    Log.line(too_long_note())
+  }
+
   if recovered.early_return is some(line) { Log.line(early_return_note(line)) }
+}
+
+fn too_long_note() -> LogLine {
+  "bells: note: this notation is too long to give to ring, as Linux limits an argument to 128 KB"
 }
 
 fn early_return_note(line: Size) -> LogLine {
