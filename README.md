@@ -73,7 +73,7 @@ NOTES.md.
 5. The table and `--only truth` end with a line for each repeat, and then the verdict. Each repeat
    is listed once, in order, against its row's first ringing. The verdict begins with True just if
    no row repeats before the final return. Once a touch is rung, the exit code is 0 if it's true and
-   1 if it's false, unless output is lost.
+   1 if it's false, unless output is lost. It's 3 just if writing to standard output failed.
 6. What `compress` prints, with its `--bells` or `--start`, stands for a touch that rings the given
    rows again. It writes one note just if the notation is too long for an argument, and another just
    if the touch would stop short, and it finds the line where it would. No shorter lead makes the
@@ -83,14 +83,14 @@ NOTES.md.
 The readers of notation, calls, callings and rows are each proved to accept all that's valid, and
 nothing else.
 
-The proofs start from the options once they've been taken from the command line, and from the text
-that `compress` has read. These are only tested, by well-known methods, and against a separate model
+The proofs start from what Stet's libraries make of the command line, and from the bytes that they
+read for `compress`. These are only tested, by well-known methods, and against a separate model
 that tries every option on 1 to 33 bells (src/model.tests):
 - reading the command line, a file or standard input, and so handing `compress`'s output to `ring`;
 - that the command as a whole accepts a valid request, and doesn't panic;
 - that ringing comes to an end;
 - the table's own lines, the path and the choice of its bell, and the counts in the verdict;
-- the wording of each note and refusal, and exit codes 2 and 3;
+- the wording of each note and refusal, and exit code 2 for a bad command line;
 - that recovered notation gets a comma whenever one would shorten it, and an option only if it needs
   one.
 

@@ -204,6 +204,12 @@ spec fn notes_on(found: recovery.Recovered) -> [LogLine] {
 }
 
 fn compress(file: cli.FileOrDash?) {
+  // Notation is recovered from all that was read, apart from a byte-order mark.
+  claim before recovery.recover(given) {
+    last io.Reader.read_all returned all
+      and (all == given.bytes or all == byte_order_mark.bytes + given.bytes)
+  }
+
   claim if succeeds {
     last recovery.recover returned found and io.printed() == found.arguments.bytes + "\n"
   }
@@ -246,6 +252,16 @@ fn print_lines(fill: fn(fn(Str) fails io.Error) fails io.Error) {
   io.with_stdout(add => fill(line => add("{line}\n")))
 }
 
+// The command was run with just its own arguments, and the exit code says how it ended.
+spec fn was_run(command: Command, exit_code: u8) -> Bool {
+  match command {
+    :ring(text, options) => (last ring(text.text(), options) returned code and exit_code == code)
+      or (ring(text.text(), options) failed _ and exit_code is 2 | 3)
+    :compress(file) => (compress(file) returned _ and exit_code == 0)
+      or (compress(file) failed _ and exit_code is 2 | 3)
+  }
+}
+
 fn run(command: Command) -> u8 {
   match command {
     :ring(text, options) => ring(text.text(), options)
@@ -257,6 +273,14 @@ fn run(command: Command) -> u8 {
 }
 
 fn main() -> u8 {
+  // The command that was given is the only one that's run, and nothing is added to its output.
+  claim ring.calls.size + compress.calls.size <= 1
+  claim never uses Stdout except [ring, compress, cli.read, cli.report]
+  claim cli.read failed _ or (last cli.read<Command> returned given and was_run(given, result))
+
+  // It exits with 3 just if output was lost.
+  claim (result == 3) == (io.with_stdout failed _)
+
   // Once a touch is rung, only a true one exits with 0, and only a false one with 1.
   claim every touches.ring returned rung {
     result == 3 or result == if truth.is_true(rung) { 0 } else { 1 }
