@@ -80,8 +80,10 @@ NOTES.md.
    rows in a whole number of leads. Well-formed rows are refused only if there are fewer than two,
    they differ in size, or a bell moves more than one place.
 
-The readers of notation, calls, callings and rows are each proved to accept all that's valid, and
-nothing else.
+The readers of notation, calls, callings, rows, `--start` and `--path` are each proved to accept all
+that's valid, and nothing else. `ring` refuses a request only if one of them has, or if there's a
+`--call` with no `--calling`. The bell whose path it asks for is the one that `--path` names, or
+else the highest numbered.
 
 The proofs start from what Stet's libraries make of the command line, and from the bytes that they
 read for `compress`. These are only tested, by well-known methods, and against a separate model
@@ -89,7 +91,7 @@ that tries every option on 1 to 33 bells (src/model.tests):
 - reading the command line, a file or standard input, and so handing `compress`'s output to `ring`;
 - that the command as a whole accepts a valid request, and doesn't panic;
 - that ringing comes to an end;
-- the table's own lines, the path and the choice of its bell, and the counts in the verdict;
+- the table's own lines, the path as it's printed, and the counts in the verdict;
 - the wording of each note and refusal, and exit code 2 for a bad command line;
 - that recovered notation gets a comma whenever one would shorten it, and an option only if it needs
   one.

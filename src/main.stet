@@ -55,6 +55,9 @@ spec fn Ring.opens_with(self, row: Row, fewest_bells: Stage) -> Bool {
 
 fn opening_row(options: Ring, fewest_bells: Stage) -> Row {
   claim if succeeds { options.opens_with(result, fewest_bells) }
+  claim if fails {
+    every row: Row { not options.opens_with(row, fewest_bells) }
+  }
 
   start = options.start else return Row.rounds(options.bells else fewest_bells)
   row = Row.parse(start) catch e { fail BadInput { message: "--start: {e}" } }
@@ -81,6 +84,11 @@ spec fn Ring.calls_for(self, composition: Composition, stage: Int) -> Bool {
 
 fn compose(options: Ring, lead: [Change], stage: Stage) -> Composition {
   claim if succeeds { result.lead == lead and options.calls_for(result, stage) }
+  claim if fails {
+    Call.parse failed _
+      or Composition.called failed _
+      or (options.calling is none and options.calls.size > 0)
+  }
 
   var calls = List<Call>()
   for (name, definition) in options.calls {
@@ -104,8 +112,19 @@ fn compose(options: Ring, lead: [Change], stage: Stage) -> Composition {
   Composition.plain_course(lead)
 }
 
+spec fn is_followed(bell: Int, name: Text?, stage: Int) -> Bool {
+  given = name else return bell == stage - 1
+  given.bytes == signed_decimal(bell + 1)
+    or (given.size == 1 and changes.place_named(given[0]) is some(place) and place == bell)
+}
+
 // Takes a bell's number, such as 11, or its symbol, such as E.
 fn followed_bell(name: Text?, stage: Stage) -> Bell {
+  claim if succeeds { result < stage and is_followed(result, name, stage) }
+  claim if fails {
+    every bell in 0..stage { not is_followed(bell, name, stage) }
+  }
+
   given = name else return Bell(stage - 1)
   for bell in 0..stage {
     if given == "{bell + 1}" or given.upper_ascii() == changes.symbols[bell..bell + 1] {
@@ -123,10 +142,25 @@ fn ring(text: Str, options: Ring) -> u8 {
   // Only one touch is rung, and it's the one that was asked for.
   claim touches.ring.calls.size <= 1
   claim before touches.ring(first, asked) {
-    last notation.parse(text) returned written
+    notation.parse(text) returns written
       and options.opens_with(first, written.fewest_bells())
       and notation.stands_for(text, asked.lead, first.stage())
       and options.calls_for(asked, first.stage())
+  }
+
+  // It refuses nothing that its readers accept.
+  claim if fails BadInput(_) {
+    notation.parse failed _
+      or opening_row failed _
+      or notation.Notation.expand failed _
+      or compose failed _
+      or followed_bell failed _
+  }
+
+  // The bell that's followed is the one that was asked for.
+  claim before report.print_path(rung, _, bell) { is_followed(bell, options.path, rung[0].stage()) }
+  claim before report.print_table(rung, _, _, bell) {
+    is_followed(bell, options.path, rung[0].stage())
   }
 
   claim if succeeds {
