@@ -9,7 +9,13 @@
 - **What happens when the calling runs out?** It starts again, as in a touch of several parts.
   Ringing plain leads from there might never bring the opening row back.
 - **What if the opening row returns before the calling is done?** We ring on, and count that row as
-  a repeat. Stopping there would call a touch true without having rung its calls.
+  a repeat. Stopping there would call a touch true without having rung its calls. But the spec says
+  "until the opening order returns". By that reading, `bbbp` of Plain Bob Minor is a true 36, and we
+  make it a false 240.
+- **Must the last call be rung in full?** It only has to begin, so that a touch can come round at
+  handstroke. So `xx14 --call b=x12 --calling b` is true after two changes, and its `12` isn't rung.
+- **Should a touch have a greatest length?** It has none, so 2 KB of notation and calling on many
+  bells can use gigabytes of memory. A limit would refuse some touches that can be rung today.
 - **Should `ring` read notation from a file?** It takes an argument, so recovered notation that's
   longer than 128 KB can't be rung again, and `compress` can only say so. An extent of eight bells
   can be that long.
@@ -19,7 +25,8 @@
 2. No bell moves more than one place from one row to the next.
 3. The places that I wrote stay still, and no others do, apart from an outside place whose bell has
    nobody to swap with.
-4. The ringing follows my notation and my calls, and stops when the opening row returns.
+4. The ringing follows my notation and my calls, and stops when the opening row returns with my
+   calling done.
 5. A touch is called true only if no row repeats before the final return, and I'm told of every
    repeat.
 6. Notation that's recovered from my rows rings those rows again, or I'm told that it's too long to

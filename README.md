@@ -48,7 +48,7 @@ give `bells ring`. That's the shortest repeating lead, with `--bells` or `--star
     x16x16x16,12
 
 The exit code is 0 for a true touch or recovered notation, 1 for a false touch, 2 for bad input, and
-3 if output was lost.
+3 if standard output couldn't be written. A closed pipe, as with `| head`, ends it quietly with 141.
 
 ## What's proved, and what's tested
 
@@ -91,6 +91,7 @@ that tries every option on 1 to 33 bells (src/model.tests):
 - reading the command line, a file or standard input, and so handing `compress`'s output to `ring`;
 - that the command as a whole accepts a valid request, and doesn't panic;
 - that ringing comes to an end;
+- the order of the bells' symbols, which the claims take from the code;
 - the table's own lines, the path as it's printed, and the counts in the verdict;
 - the wording of each note and refusal, and exit code 2 for a bad command line;
 - that recovered notation gets a comma whenever one would shorten it, and an option only if it needs
@@ -102,7 +103,9 @@ in range.
 
 ## Limits
 
-A touch is held in memory, at about 100 bytes a row. Three million rows take a second or two.
+A touch is held in memory, at about 100 bytes a row. Three million rows take a second or two. All
+of it is rung before any is printed, and its calling may have to repeat thousands of times. If
+memory runs out, the command exits with 102, unless the system kills it first.
 
 `ring` takes its notation as one argument, which Linux limits to 128 KB. That's enough for any
 extent of seven bells, but one of eight can need more. `compress` prints longer notation in full,

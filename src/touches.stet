@@ -22,7 +22,7 @@ pub fn ring(opening: Row, composition: Composition) -> List<Row> {
     if composition.is_called_by(at) { result[at] != opening }
   }
 
-  // No call is left unrung.
+  // Every call begins, though the touch may come round partway through the last.
   claim every lead, called in composition.calling {
     if called is some(call) { lead * composition.lead.size + call.from < result.size - 1 }
   }

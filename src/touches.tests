@@ -40,3 +40,12 @@ test "an early return doesn't cut the calling short" {
   // The opening row is back two changes into the lead, but the call is at its end.
   expect touch_length("xx14", "12", "12", "b") == 6
 }
+
+test "an early return doesn't cut off the plain leads that end a calling" {
+  expect touch_length("x16x16x16,12", "14", "1234", "bbb") == 36
+  expect touch_length("x16x16x16,12", "14", "1234", "bbbp") == 240
+}
+
+test "a touch may come round partway through its last call" {
+  expect touch_length("xx14", "x12", "12", "b") == 2
+}
