@@ -32,7 +32,7 @@ forward and then backward, and its last change only once. Bells and places are
 | `-p`, `--path BELL` | Follows this bell, and not the highest numbered. |
 | `--only rows`, `path` or `truth` | Prints just the rows, the bell's places in each lead, or the repeats and the verdict. |
 | `--call b=14` | Defines call `b`, which replaces as many changes as it has at the end of a lead. `b=14@3` replaces them from the third change. |
-| `--calling ppb` | Gives each lead a call's letter, or `p` for plain. All of it is rung, and it repeats until the opening row returns. |
+| `--calling ppb` | Gives each lead a call's letter, or `p` for plain. Every lead and call of it is begun, and it repeats until the opening row returns. |
 
 An extent of Grandsire Doubles:
 
@@ -81,9 +81,9 @@ NOTES.md.
    they differ in size, or a bell moves more than one place.
 
 The readers of notation, calls, callings, rows, `--start` and `--path` are each proved to accept all
-that's valid, and nothing else. `ring` refuses a request only if one of them has, or if there's a
-`--call` with no `--calling`. The bell whose path it asks for is the one that `--path` names, or
-else the highest numbered.
+that's valid, and nothing else. `ring` refuses a request only if one of them has, if rule 3
+refuses its places, or if there's a `--call` with no `--calling`. The bell that's chosen for the
+path is the one that `--path` names, or else the highest numbered.
 
 The proofs start from what Stet's libraries make of the command line, and from the bytes that they
 read for `compress`. These are only tested, by well-known methods, and against a separate model
