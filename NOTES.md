@@ -1,21 +1,6 @@
 # Notes
 
 ## Open questions about the spec
-- **Is `x` allowed on an odd number of bells?** One bell has no partner. We treat that as an omitted
-  outside place, and the last bell stays, so `x` on five bells is `5`.
-- **How are calls given?** The spec doesn't say. Each call is defined by a letter, and a calling has
-  a letter for each lead. No call is built in, since a bob differs from method to method, and a
-  wrong guess could pass a false touch as true.
-- **What happens when the calling runs out?** It starts again, as in a touch of several parts.
-  Ringing plain leads from there might never bring the opening row back.
-- **What if the opening row returns before the calling is done?** We ring on, and count that row as
-  a repeat. Stopping there would call a touch true without having rung its calls. But the spec says
-  "until the opening order returns". By that reading, `bbbp` of Plain Bob Minor is a true 36, and we
-  make it a false 240.
-- **Must the last call be rung in full?** It only has to begin, so that a touch can come round at
-  handstroke. So `xx14 --call b=x12 --calling b` is true after two changes, and its `12` isn't rung.
-- **Should a touch have a greatest length?** It has none, so 2 KB of notation and calling on many
-  bells can use gigabytes of memory. A limit would refuse some touches that can be rung today.
 - **Should `ring` read notation from a file?** It takes an argument, so recovered notation that's
   longer than 128 KB can't be rung again, and `compress` can only say so. An extent of eight bells
   can be that long.
@@ -35,7 +20,14 @@
 ## Other rules
 - The opening row is row 0. A repeat is reported against the first time that its row was rung.
 - A touch may come round partway through a lead.
+- A touch has no greatest length.
+- `x` on an odd number of bells leaves the last bell still, so on five bells it's `5`.
+- No call is built in. Each has to be defined by `--call`.
+- A calling that runs out starts again, as in a touch of several parts.
 - The calling is done once its last lead has begun, and so has that lead's call, if it has one.
+- The last call only has to begin, so `xx14 --call b=x12 --calling b` is true after two changes.
+- If the opening row returns before the calling is done, ringing goes on and that row is a repeat.
+  The spec's "final return" is the one with the calling done, so `bbbp` of Plain Bob Minor is false.
 - An inside place is never supplied, so `13` is refused on six bells. So are places out of order.
 - Notation that reads as an option, such as `--` for `xx` or `-h` for `xH`, has to follow a `--`.
 - The number of bells comes from `--start`, `--bells` or the notation, and never from a call.
