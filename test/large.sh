@@ -2,18 +2,29 @@
 # Runs the built program, $PROGRAM, on long touches.
 set -eu
 
-# Prints all 40,320 rows on eight bells, by plain changes, and then rounds again.
-awk 'function hunt(row, bell,    place, size, at) {
-  if (bell > 8) { print row; return }
-  size = length(row)
-  is_falling[bell] = !is_falling[bell]
-  for (place = 0; place <= size; place++) {
-    at = is_falling[bell] ? size - place : place
-    hunt(substr(row, 1, at) bell substr(row, at + 1), bell + 1)
+# Prints every row on this many bells, by plain changes, and then rounds again.
+plain_changes() {
+  awk -v bells="$1" 'function hunt(row, bell,    place, size, at) {
+    if (bell > bells) { print row; return }
+    size = length(row)
+    is_falling[bell] = !is_falling[bell]
+    for (place = 0; place <= size; place++) {
+      at = is_falling[bell] ? size - place : place
+      hunt(substr(row, 1, at) bell substr(row, at + 1), bell + 1)
+    }
   }
+  BEGIN { hunt("1", 2); print substr("123456789", 1, bells) }'
 }
-BEGIN { hunt("1", 2); print "12345678" }' > extent
 
+# Checks that a file of rows comes back row for row through a pipe, and has this verdict.
+expect_rung_again() {
+  "$PROGRAM" compress "$1" 2> note | "$PROGRAM" ring --file - --only rows > rung
+  cmp "$1" rung
+  "$PROGRAM" compress "$1" > notation 2> note
+  test "$("$PROGRAM" ring --file notation --only truth)" = "$2"
+}
+
+plain_changes 8 > extent
 notation=$("$PROGRAM" compress extent)
 "$PROGRAM" ring "$notation" --only rows > rung
 cmp extent rung
@@ -25,6 +36,11 @@ END { for (at = 1; at <= NR; at++) print rows[102 <= at && at <= 107 ? 209 - at 
 "$PROGRAM" compress uneven > notation 2> note
 test "$(wc -c < notation)" -gt 280000
 grep -q 'too long' note
+expect_rung_again uneven 'True: 40,320 changes on 8 bells, and no row repeats.'
+
+plain_changes 9 > nine
+expect_rung_again nine 'True: 362,880 changes on 9 bells, and no row repeats.'
+test "$(wc -c < notation)" -eq 483848
 
 # Prints rows whose notation, 14.12xxx…, has this many bytes. They need a --start as well.
 rows_for_bytes() {
