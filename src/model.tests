@@ -1,7 +1,7 @@
 // Compares the command with a slow model that's written from the spec, and shares no code with it.
 // Here, bells and places are counted from 1.
 import random
-import server/scenarios { CommandResult, run_command }
+import server/scenarios { CommandResult, run_command, write_file }
 import ./main
 
 type Bells = Int where 1 <= it <= 33
@@ -116,7 +116,11 @@ fn Spelling.notation(self, changes: Changes) -> Text {
   text
 }
 
-fn Request.arguments(self, spelling: Spelling) -> Text {
+fn Request.notation(self, spelling: Spelling) -> Text {
+  @sections.map(section => spelling.notation(section)).join(",")
+}
+
+fn Request.options(self, spelling: Spelling) -> Text {
   var options = ""
   if @bells is some(bells) { options.add(" -n {bells}") }
   if @start is some(row) { options.add(" --start {spelling.cased(spell(row))}") }
@@ -136,9 +140,14 @@ fn Request.arguments(self, spelling: Spelling) -> Text {
     options.add(" --calling '{spelling.cased(letters.join(gap))}'")
   }
 
-  notation = @sections.map(section => spelling.notation(section)).join(",")
-  if notation == "--" { options.add(" --") }  // As in any command, the first -- ends the options.
-  "{options} '{notation}'"
+  options
+}
+
+fn Request.arguments(self, spelling: Spelling) -> Text {
+  notation = @notation(spelling)
+
+  // As in any command, the first -- ends the options.
+  "{@options(spelling)}{if notation == "--" { " --" } else { "" }} '{notation}'"
 }
 
 // Returns none if the bells outside the still places can't all swap with a neighbor.
@@ -348,6 +357,51 @@ fn even_picks(edit rng: random.Rng, fewest: Size, most: Size) -> List<Pick> {
   List.filled_by(fewest + rng.below(most - fewest + 1), _ => Pick(rng.below(100)))
 }
 
+const gaps: List<Text> = [" ", "\t", "\n", "\r\n", "\r", " \n\n\t", "\u{c}", "\u{85}", "\u{2028}"]
+
+// How a file is laid out. Its spaces take turns at the gaps that are picked.
+data Layout { has_mark: Bool, is_padded: Bool, gaps: List<Pick>, holds: Held }
+type Held = bells | start | no_option
+
+fn Layout.file(self, line: Str) -> Text {
+  var file: Text = if @has_mark { "\u{feff}" } else { "" }
+  for at, word in (if @is_padded { " {line} " } else { "{line}" }).split(' ').list() {
+    if at > 0 {
+      file.add(if @gaps.is_empty() { " " } else { gaps[@gaps[at % @gaps.size] % gaps.size] })
+    }
+
+    file.add(word)
+  }
+
+  file
+}
+
+fn check_file(request: Request, spelling: Spelling, layout: Layout) {
+  var line = request.notation(spelling), rest = copy request
+  if layout.holds is :bells and rest.bells.take() is some(bells) { line.add(" --bells {bells}") }
+  if layout.holds is :start and rest.start.take() is some(row) {
+    line.add(" --start {spelling.cased(spell(row))}")
+  }
+
+  write_file("lead", layout.file(line))
+  for only in ["", "--only rows", "--only path", "--only truth"] {
+    expected = run_command("ring {only} {request.arguments(spelling)}")
+    options = "{only} {rest.options(spelling)}"
+    expect run_command("ring --file lead {options}") == expected
+    expect run_command("ring {options} --file -", input: layout.file(line)) == expected
+  }
+}
+
+test "a file is rung as its notation and option would be on the command line" (
+  draw: Draw,
+  bells: Bells,
+  only_possible: Bool,
+  layout: Layout,
+) with scenarios {
+  request = draw.fit(bells, only_possible)
+  scenarios.run(main.main, autostart: false, () => check_file(request, draw.spelling, layout))
+}
+
 // The shortest lead that makes the changes when it's rung a whole number of times.
 fn shortest_lead(changes: [Text]) -> List<Text> {
   for size in 1..changes.size {
@@ -407,6 +461,7 @@ fn check_walk(walk: Walk, bells: Bells) {
     == CommandResult { stdout: "{arguments}\n", stderr: note }
 
   printed = run_command("ring {arguments} --only rows").stdout
+  expect run_command("ring --file - --only rows", input: "{arguments}\n").stdout == printed
   expect printed.starts_with(as_lines(rung_again))
   expect note.is_empty() or printed == as_lines(rung_again)
 }
@@ -415,5 +470,34 @@ test "compress matches the model" (walk: Walk, few: FewBells, bells: Bells) with
   scenarios.run(main.main, autostart: false, () => {
     check_walk(walk, few)
     check_walk(walk, bells)
+  })
+}
+
+// Swaps pairs at random for this many changes, and then sorts the bells back to the opening row.
+fn wander(opening: [Int], changes: Int, edit rng: random.Rng) -> List<Text> {
+  var rows: List<Text> = [spell(opening)], places = rounds(opening.size)
+  while rows.size <= changes or not places.is_sorted() {
+    var at = 1
+    while at < places.size {
+      is_wanted = if rows.size <= changes { rng.below(2) == 0 } else { places[at - 1] > places[at] }
+      if is_wanted { places.swap(at - 1, at) }
+      at += if is_wanted { 2 } else { 1 }
+    }
+
+    rows.push(spell(places.map(place => opening[place - 1])))
+  }
+
+  rows
+}
+
+test "recovered notation of any length rings the rows again" with scenarios {
+  (bells, changes) = (each(16, 33), each(100, 5_000, 30_000))
+  var rng = random.new(u64(bells + changes))
+  opening = shuffled(even_picks(edit rng, 0, each(0, 33)), bells)
+  rows = as_lines(wander(opening, changes, edit rng))
+  scenarios.run(main.main, autostart: false, () => {
+    recovered = run_command("compress", input: rows).stdout
+    expect (recovered.size > 128 * 1024) == (changes == 30_000)
+    expect run_command("ring --file - --only rows", input: recovered).stdout == rows
   })
 }
