@@ -1,10 +1,5 @@
 # Notes
 
-## Open questions about the spec
-- **Should `ring` read notation from a file?** It takes an argument, so recovered notation that's
-  longer than 128 KB can't be rung again, and `compress` can only say so. An extent of eight bells
-  can be that long.
-
 ## Rules that must always hold
 1. Every row has each bell exactly once.
 2. No bell moves more than one place from one row to the next.
@@ -14,8 +9,10 @@
    calling done.
 5. A touch is called true only if no row repeats before the final return, and I'm told of every
    repeat.
-6. Notation that's recovered from my rows rings those rows again, or I'm told that it's too long to
-   give to `ring`, or where it would stop short.
+6. Notation that's recovered from my rows rings those rows again, however long it is, or I'm told
+   where it would stop short.
+7. Notation from a file gives the same output and exit code as that notation and its option would on
+   the command line. All of the file is used.
 
 ## Other rules
 - The opening row is row 0. A repeat is reported against the first time that its row was rung.
@@ -29,7 +26,13 @@
 - If the opening row returns before the calling is done, ringing goes on and that row is a repeat.
   The spec's "final return" is the one with the calling done, so `bbbp` of Plain Bob Minor is false.
 - An inside place is never supplied, so `13` is refused on six bells. So are places out of order.
-- Notation that reads as an option, such as `--` for `xx` or `-h` for `xH`, has to follow a `--`.
+- Notation that reads as an option, such as `--` for `xx` or `-h` for `xH`, has to follow a `--` on
+  the command line.
+- A file's option and its value are its last two words, so a `--start` row there has no spaces in
+  it. Any Unicode space or line break ends a word. A second option, or `--bells=6`, is read as
+  notation, and so is refused.
+- A refusal of a file's option may be worded differently from the command line's.
+- `ring` reads no file, and no standard input, unless `--file` asks for it.
 - The number of bells comes from `--start`, `--bells` or the notation, and never from a call.
 - A call is named by one letter, in either case. It has to fit in one lead, and `--call` without
   `--calling` is refused.

@@ -27,6 +27,7 @@ forward and then backward, and its last change only once. Bells and places are
 
 | Option | What it does |
 |-|-|
+| `--file FILE` | Takes the notation from a file, or from standard input for `-`, in place of the argument. |
 | `-n`, `--bells N` | Sets the number of bells. The default is the highest place, made even if there's an `x`. |
 | `--start ROW` | Opens with this row, and not rounds. |
 | `-p`, `--path BELL` | Follows this bell, and not the highest numbered. |
@@ -39,6 +40,11 @@ An extent of Grandsire Doubles:
     $ bells ring 3,1.5.1.5.1 --call b=3.1 --call s=3.123 --calling pbpbps --only truth
     True: 120 changes on 5 bells, and no row repeats.
 
+A file holds notation of any length, in UTF-8. That may be followed by either `--bells N` or
+`--start ROW`, which counts as if it were on the command line, and so can't be given there too.
+Everything else in the file is notation, with `-` for `x` as usual. So `--` there is `xx`, and `-n`
+is `xN`. A line break or a tab counts as a space, and a byte-order mark at the start is ignored.
+
 ## Compressing
 
 `bells compress [FILE]` reads a row from each line of a file or standard input, and prints what to
@@ -46,6 +52,10 @@ give `bells ring`. That's the shortest repeating lead, with `--bells` or `--star
 
     $ bells ring x1x1x1x1x1x2 -n 6 --only rows | bells compress
     x16x16x16,12
+
+A pipe hands it to `ring`, however long it is:
+
+    $ bells compress rows.txt | bells ring --file - --only truth
 
 The exit code is 0 for a true touch or recovered notation, 1 for a false touch, 2 for bad input, and
 3 if standard output couldn't be written. A closed pipe, as with `| head`, ends it quietly with 141.
@@ -107,6 +117,6 @@ A touch is held in memory, at about 100 bytes a row. Three million rows take a s
 of it is rung before any is printed, and its calling may have to repeat thousands of times. If
 memory runs out, the command exits with 102, unless the system kills it first.
 
-`ring` takes its notation as one argument, which Linux limits to 128 KB. That's enough for any
-extent of seven bells, but one of eight can need more. `compress` prints longer notation in full,
-with a note on standard error that it can't be given to `ring`, and exits with 0.
+Linux limits an argument to 128 KB. That's enough for any extent of seven bells, but one of eight
+can need more. `compress` prints longer notation in full, with a note on standard error to give it
+to `ring` with `--file`, and exits with 0.

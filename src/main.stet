@@ -5,6 +5,7 @@ import system
 import ./changes { Change, Stage }
 import ./compositions { Call, Composition }
 import ./notation
+import ./notation_file
 import ./recovery
 import ./report
 import ./rows { Bell, Row }
@@ -13,11 +14,12 @@ import ./truth
 
 // Expands change ringing's place notation into rows, and compresses rows into notation.
 type Command =
-  | ring(notation: cli.AnyText, Ring)  // ring notation such as x16x16x16,12 until it comes round
+  | ring(notation: cli.AnyText?, Ring)  // ring notation such as x16x16x16,12 until it comes round
   // recover notation from a row on each line of a file or standard input
   | compress(file: cli.FileOrDash?)
 
 data Ring {
+  file: cli.FileOrDash?,      // read the notation from this file, or from standard input for -
   bells: Stage?,              // how many bells, if not the fewest that the notation needs
   start: Text?,               // the opening row, if not rounds
   calls: List<(Text, Text)>,  // define a call for the lead end, as b=14, or for change 3, as b=14@3
@@ -31,6 +33,7 @@ type Part = rows | path | truth
 Command is cli.Cli
 
 Ring is cli.Cli {
+  file as "--file FILE",
   bells as "-n --bells N",
   start as "--start ROW",
   calls as "--call LETTER=NOTATION",
@@ -134,6 +137,48 @@ fn followed_bell(name: Text?, stage: Stage) -> Bell {
 
   fail BadInput {
     message: "--path: there's no bell '{given}' on {stage.with_noun("bell", "bells")}",
+  }
+}
+
+// Reads all of a file or standard input, apart from a byte-order mark.
+fn read_text(file: cli.FileOrDash?, if_not_utf8: Str) -> Text {
+  input = io.reader_or_stdin(file?.path()).read_all() catch e { fail BadInput { message: "{e}" } }
+  text = input.utf8() else fail BadInput { message: if_not_utf8 }
+  text.trim_prefix(byte_order_mark)
+}
+
+fn given_twice(name: Str) -> BadInput {
+  BadInput { message: "{name} was given twice, in the file and on the command line" }
+}
+
+// An option in a file counts as if it were on the command line.
+fn Ring.with_option_from(self, contents: notation_file.Contents) -> Ring {
+  var options = copy self
+  if contents.bells is some(number) {
+    if @bells is not none { fail given_twice("--bells") }
+    count = number.to_int() else fail BadInput { message: "--bells has to be an integer" }
+    options.bells = Stage.of(count)
+      else fail BadInput { message: "--bells must be 1 to {changes.max_bells}" }
+  }
+
+  if contents.start is some(row) {
+    if @start is not none { fail given_twice("--start") }
+    options.start = row
+  }
+
+  options
+}
+
+fn ring_command(argument: cli.AnyText?, options: Ring) -> u8 {
+  match (argument, options.file) {
+    (some(given), none) => ring(given.text(), options)
+    (none, some(_)) => {
+      text = read_text(options.file, if_not_utf8: "the notation isn't UTF-8 text")
+      contents = notation_file.split(text)
+      ring(contents.notation, options.with_option_from(contents))
+    }
+    (some(_), some(_)) => fail BadInput { message: "ring takes NOTATION or --file, but not both" }
+    (none, none) => fail BadInput { message: "ring needs NOTATION or --file (see --help)" }
   }
 }
 
@@ -260,11 +305,8 @@ fn compress(file: cli.FileOrDash?) {
       and Log.line.calls.map(call => call.args.s) == notes_on(found)
   }
 
-  input = io.reader_or_stdin(file?.path()).read_all() catch e { fail BadInput { message: "{e}" } }
-  text = input.utf8() else fail BadInput { message: "the rows aren't UTF-8 text" }
-  recovered = recovery.recover(text.trim_prefix(byte_order_mark)) catch e {
-    fail BadInput { message: "{e}" }
-  }
+  text = read_text(file, if_not_utf8: "the rows aren't UTF-8 text")
+  recovered = recovery.recover(text) catch e { fail BadInput { message: "{e}" } }
 
   print_lines(print => print(recovered.arguments))
   if recovered.arguments.split(' ').any(word => word.size > max_argument_bytes) {
@@ -275,7 +317,7 @@ fn compress(file: cli.FileOrDash?) {
 }
 
 fn too_long_note() -> LogLine {
-  "bells: note: this notation is too long to give to ring, as Linux limits an argument to 128 KB"
+  "bells: note: this notation is too long for an argument, so give it to ring with --file"
 }
 
 fn early_return_note(line: Size) -> LogLine {
@@ -289,8 +331,9 @@ fn print_lines(fill: fn(fn(Str) fails io.Error) fails io.Error) {
 // The command was run with just its own arguments, and the exit code says how it ended.
 spec fn was_run(command: Command, exit_code: u8) -> Bool {
   match command {
-    :ring(text, options) => (last ring(text.text(), options) returned code and exit_code == code)
-      or (ring(text.text(), options) failed _ and exit_code is 2 | 3)
+    :ring(argument, options) => (last ring_command(argument, options) returned code
+        and exit_code == code)
+      or (ring_command(argument, options) failed _ and exit_code is 2 | 3)
     :compress(file) => (compress(file) returned _ and exit_code == 0)
       or (compress(file) failed _ and exit_code is 2 | 3)
   }
@@ -298,7 +341,7 @@ spec fn was_run(command: Command, exit_code: u8) -> Bool {
 
 fn run(command: Command) -> u8 {
   match command {
-    :ring(text, options) => ring(text.text(), options)
+    :ring(argument, options) => ring_command(argument, options)
     :compress(file) => {
       compress(file)
       0

@@ -24,8 +24,7 @@ test "ring prints rows until the opening one returns" with scenarios {
 
 test "notation that reads as an option goes after --" with scenarios {
   with_tool(() => {
-    expect run_command("ring --")
-      == refuses("too few arguments for NOTATION: expected 1 (see --help)")
+    expect run_command("ring --") == refuses("ring needs NOTATION or --file (see --help)")
     expect run_command("ring --only rows -- --") == prints_rows("12 21 12")
     expect run_command("ring -- -h") == run_command("ring xH")
   })
@@ -128,6 +127,7 @@ test "no option but --call can be given twice" with scenarios {
     ("--start 2134 --start 1234", "--start"),
     ("-p 1 -p 2", "--path"),
     ("--only rows --only truth", "--only"),
+    ("--file a --file b", "--file"),
   )
   with_tool(() => {
     expect run_command("ring x14 {options}") == refuses("{name} was given twice (see --help)")
@@ -152,6 +152,109 @@ test "ring says what's wrong with its input" with scenarios {
       == refuses("--start has 4 bells, but --bells is 6")
     expect run_command("ring x -n 0").exit_code == 2
     expect run_command("ring x -n 34").exit_code == 2
+  })
+}
+
+test "ring takes its notation from a file or standard input" with scenarios {
+  with_tool(() => {
+    write_file("bob.txt", "x16x16x16,12\n")
+    expect run_command("ring --file bob.txt --only truth")
+      == CommandResult { stdout: "True: 60 changes on 6 bells, and no row repeats.\n" }
+    expect run_command("ring --file - --only rows", input: "x --bells 4\n")
+      == prints_rows("1234 2143 1234")
+
+    write_file("lead.txt", "\u{feff}x14\r\n\t14x\r\n--start 4321\r\n")
+    expect run_command("ring --file lead.txt --only truth") == CommandResult {
+      exit_code: 1,
+      stdout: "Row 3 repeats row 1: 3412\nFalse: 4 changes on 4 bells, with 1 repeat.\n",
+    }
+
+    write_file("grandsire.txt", "3,1.5.1.5.1")
+    calls = "--call b=3.1 --call s=3.123 --calling pbpbps"
+    expect run_command("ring --file grandsire.txt {calls} --only truth")
+      == CommandResult { stdout: "True: 120 changes on 5 bells, and no row repeats.\n" }
+  })
+}
+
+test "a dash in a file is an x" with scenarios {
+  with_tool(() => {
+    expect run_command("ring --file - --only rows", input: "14 -- 14\n")
+      == CommandResult { ..prints_rows("1234 1324 3142 1324 1234"), exit_code: 1 }
+    expect run_command("ring --file -", input: "14 -n 4") == run_command("ring 14xN.4")
+    expect run_command("ring --file -", input: "-h") == run_command("ring xH")
+    expect run_command("ring --file -", input: "-- --bells 4") == run_command("ring xx -n 4")
+  })
+}
+
+test "all but one option at the end of a file is notation" with scenarios {
+  text = each(
+    "x --bells 4 14",
+    "x --bells 4 --bells 4",
+    "x --bells 4 --start 2134",
+    "x --start 2134 --bells 4",
+    "x --start 2 1 3 4",
+    "--bells 4 x",
+    "x --bells",
+    "x --bells=4",
+    "x--bells 4",
+    "x --BELLS 4",
+    "x --only rows",
+    "x --file other",
+    "x --help",
+    "x \u{feff}14",
+  )
+  with_tool(() => {
+    refusal = run_command("ring --file -", input: text)
+    expect refusal.exit_code == 2 and refusal == run_command("ring -- '{text}'")
+  })
+}
+
+test "a file's option counts as if it were on the command line" with scenarios {
+  with_tool(() => {
+    write_file("lead.txt", "x --bells 4\n")
+    expect run_command("ring --file lead.txt -n 4")
+      == refuses("--bells was given twice, in the file and on the command line")
+    expect run_command("ring --file - --start 21", input: "x --start 21")
+      == refuses("--start was given twice, in the file and on the command line")
+    expect run_command("ring --file lead.txt --start 4321") == run_command("ring x --start 4321")
+    expect run_command("ring --file lead.txt --start 21")
+      == refuses("--start has 2 bells, but --bells is 4")
+    expect run_command("ring --file -", input: "x --bells 34") == refuses("--bells must be 1 to 33")
+    expect run_command("ring --file -", input: "x --bells E")
+      == refuses("--bells has to be an integer")
+  })
+}
+
+test "a file's option takes just the values that the command line does" with scenarios {
+  name = each("--bells", "--start")
+  value = each("1", "21", "33", "0", "34", "+4", "-4", "04", "4.0", "1_0", "-h", "9".repeat(30))
+  with_tool(() => {
+    from_file = run_command("ring --file -", input: "x {name} {value}")
+    expected = run_command("ring x {name}={value}")
+    expect (from_file.exit_code, from_file.stdout) == (expected.exit_code, expected.stdout)
+  })
+}
+
+test "ring says what's wrong with a file" with scenarios {
+  with_tool(() => {
+    write_file("bob.txt", "x16x16x16,12\n")
+    expect run_command("ring x14 --file bob.txt")
+      == refuses("ring takes NOTATION or --file, but not both")
+    expect run_command("ring", input: "x14")
+      == refuses("ring needs NOTATION or --file (see --help)")
+    expect run_command("ring --file missing") == refuses("\"missing\": no such file or folder")
+    expect run_command("ring --file -", input: ['x', 0xff])
+      == refuses("the notation isn't UTF-8 text")
+    for text in ["", "\u{feff}", " \r\n", "--bells 6\n", "--start 21"] {
+      expect run_command("ring --file -", input: text) == refuses("notation: there are no changes")
+    }
+  })
+}
+
+test "ring doesn't wait for input that it won't use" with scenarios {
+  (arguments, exit_code) = each(("x14", 0), ("-", 0), ("", 2), ("x14 --file -", 2))
+  with_tool(() => {
+    expect start_command("ring {arguments}").wait_for_exit(1m) == exit_code
   })
 }
 

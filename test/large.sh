@@ -60,7 +60,7 @@ test "$code" = 1
 head -n "$(wc -l < longest)" rung | cmp - longest
 
 rows_for_bytes 131072 | "$PROGRAM" compress > notation 2> note
-grep -q 'too long' note
+test "$(cat note)" = 'bells: note: this notation is too long for an argument, so give it to ring with --file'
 
 # On the most bells, a cycle of 31 and a swap of the other two come round after 62 leads.
 test "$("$PROGRAM" ring WYZ.1 --only truth)" = 'True: 124 changes on 33 bells, and no row repeats.'
