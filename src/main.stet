@@ -19,7 +19,7 @@ type Command =
   | compress(file: cli.FileOrDash?)
 
 data Ring {
-  file: cli.FileOrDash?,      // read the notation from this file, or from standard input for -
+  file: cli.FileOrDash?,      // read the notation from this file
   bells: Stage?,              // how many bells, if not the fewest that the notation needs
   start: Text?,               // the opening row, if not rounds
   calls: List<(Text, Text)>,  // define a call for the lead end, as b=14, or for change 3, as b=14@3
