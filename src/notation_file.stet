@@ -1,25 +1,105 @@
 // A file of notation, which may end with --bells N or --start ROW, as compress prints them.
-import unicode
+import ./changes
+
+part proofs/notation_file
 
 pub data Contents { notation: Str, bells: Str? = none, start: Str? = none }
+
+type Run = spaces | word
+
+spec fn Run.has(self, code: Int) -> Bool { changes.is_space(code) == (self is :spaces) }
+
+spec fn Run.fills(self, text: [u8]) -> Bool {
+  every code in utf8_chars(text) { @has(code) }
+}
+
+spec fn Run.ends(self, text: [u8]) -> Bool { utf8_chars(text).last() is some(code) and @has(code) }
+
+spec fn without_spaces(text: [u8]) -> [Int] {
+  utf8_chars(text).filter(code => not changes.is_space(code))
+}
+
+spec fn option_codes(name: [u8], value: Str?) -> [Int] {
+  if value is some(given) { utf8_chars(name) + utf8_chars(given) } else { [] }
+}
 
 // All but a final option is notation. So an option that's anywhere else is refused with the
 // notation, as neither one's letters are places in rising order.
 pub fn split(text: Str) -> Contents {
-  line = without_final_spaces(text)
-  (before_value, value) = cut_last_word(line)
-  (notation, name) = cut_last_word(before_value)
+  // All of the text is used. Only spaces are left out, and none from inside the notation.
+  claim text.starts_with(result.notation)
+    and without_spaces(text.bytes[result.notation.size..])
+      == option_codes("--bells", result.bells) + option_codes("--start", result.start)
+
+  (line, end) = cut_last(:spaces, text)
+  (before_value, value) = cut_last(:word, line)
+  (with_name, second_gap) = cut_last(:spaces, before_value)
+  (before_name, name) = cut_last(:word, with_name)
+  (notation, first_gap) = cut_last(:spaces, before_name)
+  prove text.bytes[line.size..] == end.bytes
+  prove text.bytes[notation.size..]
+    == first_gap.bytes + name.bytes + second_gap.bytes + value.bytes + end.bytes
+  proof keeps_both_words(first_gap, name, second_gap, value, end)
   if name == "--bells" { return Contents { notation, bells: value } }
   if name == "--start" { return Contents { notation, start: value } }
   Contents { notation: line }
 }
 
-// Leaves out the spaces before the word.
-fn cut_last_word(text: Str) -> (Str, Str) {
-  (before, word) = unicode.split_suffix_where(text, symbol => not symbol.is_space())
-  (without_final_spaces(before), word)
+spec fn is_run(run: Run, text: [u8]) -> Bool { is_utf8(text) and text.size > 0 and run.fills(text) }
+
+// An option at the end is found, whatever spaces are around it.
+pub proof fn finds_option(
+  text: Str,
+  notation: [u8],
+  first_gap: [u8],
+  name: [u8],
+  second_gap: [u8],
+  value: [u8],
+  end: [u8],
+) {
+  require text.bytes == notation + first_gap + name + second_gap + value + end
+  require is_utf8(notation), not Run.spaces.ends(notation), is_utf8(end), Run.spaces.fills(end)
+  require is_run(:spaces, first_gap), is_run(:spaces, second_gap), is_run(:word, value)
+  require name == "--bells" or name == "--start"
+
+  spec found = split(text)
+
+  claim found.notation.bytes == notation
+  claim if name == "--bells" {
+    found.bells is some(number) and number.bytes == value and found.start is none
+  } else {
+    found.start is some(row) and row.bytes == value and found.bells is none
+  }
+
+  adds_run(notation, :spaces, first_gap)
+  adds_run(notation + first_gap, :word, name)
+  adds_run(notation + first_gap + name, :spaces, second_gap)
+  adds_run(notation + first_gap + name + second_gap, :word, value)
+  cuts_at(:spaces, text, notation + first_gap + name + second_gap + value, end)
+  line = cut_last(:spaces, text).0
+  cuts_at(:word, line, notation + first_gap + name + second_gap, value)
+  before_value = cut_last(:word, line).0
+  cuts_at(:spaces, before_value, notation + first_gap + name, second_gap)
+  with_name = cut_last(:spaces, before_value).0
+  cuts_at(:word, with_name, notation + first_gap, name)
+  cuts_at(:spaces, cut_last(:word, with_name).0, notation, first_gap)
 }
 
-fn without_final_spaces(text: Str) -> Str {
-  unicode.split_suffix_where(text, symbol => symbol.is_space()).0
+// Returns what's before the text's final run of this kind, and then that run, which may be empty.
+fn cut_last(run: Run, text: Str) -> (Str, Str) {
+  claim text.bytes == result.0.bytes + result.1.bytes
+  claim run.fills(result.1) and not run.ends(result.0)
+
+  var rest = text
+  loop {
+    invariant text.starts_with(rest) and run.fills(text.bytes[rest.size..])
+
+    before = rest
+    symbol = rest.next_back() else return (rest, text)
+    proof utf8_chars_cut(before, rest.size)
+    prove utf8_chars(before.bytes[rest.size..]) == [Int(symbol)]
+    if symbol.is_space() != (run is :spaces) { return (before, text[before.size..]) }
+    proof utf8_chars_join(before.bytes[rest.size..], text.bytes[before.size..])
+    prove text.bytes[rest.size..] == before.bytes[rest.size..] + text.bytes[before.size..]
+  }
 }
