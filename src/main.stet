@@ -142,6 +142,19 @@ fn followed_bell(name: Text?, stage: Stage) -> Bell {
 
 // Reads all of a file or standard input, apart from a byte-order mark.
 fn read_text(file: cli.FileOrDash?, if_not_utf8: Str) -> Text {
+  claim if succeeds {
+    last io.Reader.read_all returned all
+      and all.utf8() is some(text)
+      and result == text.trim_prefix(byte_order_mark)
+  }
+
+  claim before io.reader_or_stdin(path) { path?.display() == file?.path()?.display() }
+  claim if fails {
+    io.reader_or_stdin failed _
+      or io.Reader.read_all failed _
+      or (last io.Reader.read_all returned all and not is_utf8(all))
+  }
+
   input = io.reader_or_stdin(file?.path()).read_all() catch e { fail BadInput { message: "{e}" } }
   text = input.utf8() else fail BadInput { message: if_not_utf8 }
   text.trim_prefix(byte_order_mark)
@@ -151,8 +164,32 @@ fn given_twice(name: Str) -> BadInput {
   BadInput { message: "{name} was given twice, in the file and on the command line" }
 }
 
+spec fn Ring.can_add(self, contents: notation_file.Contents) -> Bool {
+  (contents.start is none or @start is none)
+    and if contents.bells is some(number) {
+      @bells is none and parsed_int(number) is some(count) and 1 <= count <= changes.max_bells
+    } else {
+      true
+    }
+}
+
 // An option in a file counts as if it were on the command line.
 fn Ring.with_option_from(self, contents: notation_file.Contents) -> Ring {
+  claim succeeds == @can_add(contents)
+  claim if succeeds {
+    identical(result, Ring { ..self, bells: result.bells, start: result.start })
+      and (if contents.bells is some(number) {
+        result.bells is some(count) and parsed_int(number) == count
+      } else {
+        result.bells == @bells
+      })
+      and (if contents.start is some(row) {
+        result.start is some(start) and start == row
+      } else {
+        result.start == @start
+      })
+  }
+
   var options = copy self
   if contents.bells is some(number) {
     if @bells is not none { fail given_twice("--bells") }
@@ -170,6 +207,36 @@ fn Ring.with_option_from(self, contents: notation_file.Contents) -> Ring {
 }
 
 fn ring_command(argument: cli.AnyText?, options: Ring) -> u8 {
+  // Nothing is read unless --file asks for it, and there's no notation argument.
+  claim never uses files except [read_text]
+  claim never uses Stdin except [read_text]
+  claim before read_text(file, _) {
+    argument is none and file is not none and identical(file, options.file)
+  }
+
+  // What's rung is the argument, or else the file's notation with its option.
+  claim before ring(text, used) {
+    if argument is some(given) {
+      options.file is none and text == given.text() and identical(used, options)
+    } else {
+      last read_text returned all
+        and last notation_file.split(all) returned contents
+        and text == contents.notation
+        and options.with_option_from(contents) returns both
+        and identical(used, both)
+    }
+  }
+
+  // The output and the exit code are all ring's.
+  claim never uses Stdout except [ring]
+  claim if succeeds { last ring returned code and result == code }
+  claim if fails {
+    (argument is none) == (options.file is none)
+      or read_text failed _
+      or Ring.with_option_from failed _
+      or ring failed _
+  }
+
   match (argument, options.file) {
     (some(given), none) => ring(given.text(), options)
     (none, some(_)) => {
@@ -192,6 +259,9 @@ fn ring(text: Str, options: Ring) -> u8 {
       and notation.stands_for(text, asked.lead, first.stage())
       and options.calls_for(asked, first.stage())
   }
+
+  claim never uses files
+  claim never uses Stdin
 
   // It refuses nothing that its readers accept.
   claim if fails BadInput(_) {
@@ -353,6 +423,9 @@ fn main() -> u8 {
   // The command that was given is the only one that's run, and nothing is added to its output.
   claim ring.calls.size + compress.calls.size <= 1
   claim never uses Stdout except [ring, compress, cli.read, cli.report]
+  claim never uses files except [ring_command, compress]
+  claim never uses Stdin except [ring_command, compress]
+  claim ring_command.calls.size + compress.calls.size <= 1
   claim cli.read failed _ or (last cli.read<Command> returned given and was_run(given, result))
 
   // It exits with 3 just if output was lost.
