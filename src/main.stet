@@ -206,6 +206,30 @@ fn Ring.with_option_from(self, contents: notation_file.Contents) -> Ring {
   options
 }
 
+// What compress prints, read as a file, asks for the lead and the opening row that it recovered.
+pub proof fn printed_notation_is_rung(
+  file: Str,
+  arguments: [u8],
+  lead: [Change],
+  opening: Row,
+  options: Ring,
+) {
+  require file.bytes == arguments + "\n", recovery.asks_for(arguments, lead, opening)
+  require options.bells is none, options.start is none
+
+  spec contents = notation_file.split(file)
+
+  claim not file.starts_with(byte_order_mark)
+  claim options.can_add(contents)
+  claim notation.stands_for(contents.notation, lead, opening.stage())
+  claim if options.with_option_from(contents) returns both
+      and notation.parse(contents.notation) returns written {
+    both.opens_with(opening, written.fewest_bells())
+  }
+
+  notation_file.reads_line(file, arguments)
+}
+
 fn ring_command(argument: cli.AnyText?, options: Ring) -> u8 {
   // Nothing is read unless --file asks for it, and there's no notation argument.
   claim never uses files except [read_text]

@@ -85,6 +85,47 @@ pub proof fn finds_option(
   cuts_at(:spaces, cut_last(:word, with_name).0, notation, first_gap)
 }
 
+// No shell or file would split it, or take its start for a byte-order mark.
+pub spec fn is_plain_word(word: [u8]) -> Bool {
+  word.size > 0 and every byte in word { '!' <= byte <= '~' }
+}
+
+// A line such as compress prints is read as its words.
+pub proof fn reads_line(text: Str, line: [u8]) {
+  spec words = line.parts(' ')
+
+  require text.bytes == line + "\n", every word in words { is_plain_word(word) }
+  require words.size == 1 or (words.size == 3 and (words[1] == "--bells" or words[1] == "--start"))
+
+  spec found = split(text)
+
+  claim is_plain_word([text[0]])
+  claim found.notation.bytes == words[0]
+  claim if words.size == 3 and words[1] == "--bells" {
+    found.bells is some(number) and number.bytes == words[2]
+  } else {
+    found.bells is none
+  }
+
+  claim if words.size == 3 and words[1] == "--start" {
+    found.start is some(row) and row.bytes == words[2]
+  } else {
+    found.start is none
+  }
+
+  parts_rejoin(line, words, " ")
+  plain_word_is_run(words[0])
+  if words.size == 3 {
+    plain_word_is_run(words[2])
+    prove line == words[0] + " " + words[1] + " " + words[2]
+    finds_option(text, words[0], " ", words[1], " ", words[2], "\n")
+  } else {
+    prove line == words[0]
+    cuts_at(:spaces, text, line, "\n")
+    cuts_at(:word, cut_last(:spaces, text).0, [], line)
+  }
+}
+
 // Returns what's before the text's final run of this kind, and then that run, which may be empty.
 fn cut_last(run: Run, text: Str) -> (Str, Str) {
   claim text.bytes == result.0.bytes + result.1.bytes

@@ -2,6 +2,7 @@
 import ./changes { Change, symbols }
 import ./compositions { Composition }
 import ./notation
+import ./notation_file
 import ./rows { Bell, Row, RowError }
 import ./touches
 
@@ -36,9 +37,10 @@ pub data Recovered {
 }
 
 // Given these arguments, the ring command opens with this row and rings this lead.
-spec fn asks_for(arguments: [u8], lead: [Change], opening: Row) -> Bool {
+pub spec fn asks_for(arguments: [u8], lead: [Change], opening: Row) -> Bool {
   stage = opening.stage()
   words = arguments.parts(' ')
+  if any word in words { not notation_file.is_plain_word(word) } { return false }
   if not notation.stands_for(words[0], lead, stage) { return false }
   if words.size == 1 {
     return opening.is_rounds() and notation.implies_stage(words[0], stage)
@@ -219,6 +221,9 @@ fn ring_arguments(lead: [Change], opening: Row) -> Text {
 
   text = notation.write(lead)
   proof rows.spelling_reads_back(opening)
+  prove notation_file.is_plain_word(text)
+  prove notation_file.is_plain_word(opening.spelling())
+  prove notation_file.is_plain_word(signed_decimal(opening.stage()))
   proof splits_into_words(text, "--start", opening.spelling())
   proof splits_into_words(text, "--bells", signed_decimal(opening.stage()))
   if opening != Row.rounds(opening.stage()) { return "{text} --start {opening}" }

@@ -40,3 +40,10 @@ proof fn cuts_at(run: Run, text: Str, before: [u8], last: [u8]) {
     utf8_back(before, cut.0)
   }
 }
+
+proof fn plain_word_is_run(word: [u8]) {
+  require is_plain_word(word)
+  claim is_run(:word, word) and not Run.spaces.ends(word)
+
+  utf8_ascii(word)
+}
