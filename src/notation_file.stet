@@ -113,14 +113,12 @@ pub proof fn reads_line(text: Str, line: [u8]) {
     found.start is none
   }
 
-  parts_rejoin(line, words, " ")
   plain_word_is_run(words[0])
   if words.size == 3 {
     plain_word_is_run(words[2])
     prove line == words[0] + " " + words[1] + " " + words[2]
     finds_option(text, words[0], " ", words[1], " ", words[2], "\n")
   } else {
-    prove line == words[0]
     cuts_at(:spaces, text, line, "\n")
     cuts_at(:word, cut_last(:spaces, text).0, [], line)
   }
@@ -138,9 +136,6 @@ fn cut_last(run: Run, text: Str) -> (Str, Str) {
     before = rest
     symbol = rest.next_back() else return (rest, text)
     proof utf8_chars_cut(before, rest.size)
-    prove utf8_chars(before.bytes[rest.size..]) == [Int(symbol)]
     if symbol.is_space() != (run is :spaces) { return (before, text[before.size..]) }
-    proof utf8_chars_join(before.bytes[rest.size..], text.bytes[before.size..])
-    prove text.bytes[rest.size..] == before.bytes[rest.size..] + text.bytes[before.size..]
   }
 }

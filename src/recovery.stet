@@ -222,8 +222,6 @@ fn ring_arguments(lead: [Change], opening: Row) -> Text {
   text = notation.write(lead)
   proof rows.spelling_reads_back(opening)
   prove notation_file.is_plain_word(text)
-  prove notation_file.is_plain_word(opening.spelling())
-  prove notation_file.is_plain_word(signed_decimal(opening.stage()))
   proof splits_into_words(text, "--start", opening.spelling())
   proof splits_into_words(text, "--bells", signed_decimal(opening.stage()))
   if opening != Row.rounds(opening.stage()) { return "{text} --start {opening}" }

@@ -35,8 +35,6 @@ proof fn cuts_at(run: Run, text: Str, before: [u8], last: [u8]) {
   if cut_last(run, text) returns cut {
     utf8_chars_join(before, last)
     utf8_chars_join(cut.0, cut.1)
-    prove utf8_chars(before).size == utf8_chars(cut.0).size
-    prove utf8_chars(before) == utf8_chars(cut.0)
     utf8_back(before, cut.0)
   }
 }
@@ -44,6 +42,4 @@ proof fn cuts_at(run: Run, text: Str, before: [u8], last: [u8]) {
 proof fn plain_word_is_run(word: [u8]) {
   require is_plain_word(word)
   claim is_run(:word, word) and not Run.spaces.ends(word)
-
-  utf8_ascii(word)
 }
