@@ -284,6 +284,7 @@ fn ring(text: Str, options: Ring) -> u8 {
       and options.calls_for(asked, first.stage())
   }
 
+  // It reads nothing itself.
   claim never uses files
   claim never uses Stdin
 
@@ -445,11 +446,11 @@ fn run(command: Command) -> u8 {
 
 fn main() -> u8 {
   // The command that was given is the only one that's run, and nothing is added to its output.
+  claim ring_command.calls.size + compress.calls.size <= 1
   claim ring.calls.size + compress.calls.size <= 1
   claim never uses Stdout except [ring, compress, cli.read, cli.report]
   claim never uses files except [ring_command, compress]
   claim never uses Stdin except [ring_command, compress]
-  claim ring_command.calls.size + compress.calls.size <= 1
   claim cli.read failed _ or (last cli.read<Command> returned given and was_run(given, result))
 
   // It exits with 3 just if output was lost.

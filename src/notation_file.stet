@@ -5,6 +5,7 @@ part proofs/notation_file
 
 pub data Contents { notation: Str, bells: Str? = none, start: Str? = none }
 
+// A kind of stretch of text: all spaces, or with none. Tabs and line breaks are spaces.
 type Run = spaces | word
 
 spec fn Run.has(self, code: Int) -> Bool { changes.is_space(code) == (self is :spaces) }
@@ -43,6 +44,22 @@ pub fn split(text: Str) -> Contents {
   if name == "--bells" { return Contents { notation, bells: value } }
   if name == "--start" { return Contents { notation, start: value } }
   Contents { notation: line }
+}
+
+// Returns what's before the text's final run of this kind, and then that run, which may be empty.
+fn cut_last(run: Run, text: Str) -> (Str, Str) {
+  claim text.bytes == result.0.bytes + result.1.bytes
+  claim run.fills(result.1) and not run.ends(result.0)
+
+  var rest = text
+  loop {
+    invariant text.starts_with(rest) and run.fills(text.bytes[rest.size..])
+
+    before = rest
+    symbol = rest.next_back() else return (rest, text)
+    proof utf8_chars_cut(before, rest.size)
+    if symbol.is_space() != (run is :spaces) { return (before, text[before.size..]) }
+  }
 }
 
 spec fn is_run(run: Run, text: [u8]) -> Bool { is_utf8(text) and text.size > 0 and run.fills(text) }
@@ -85,7 +102,7 @@ pub proof fn finds_option(
   cuts_at(:spaces, cut_last(:word, with_name).0, notation, first_gap)
 }
 
-// No shell or file would split it, or take its start for a byte-order mark.
+// It's visible ASCII, so it has no space of any kind, and no byte-order mark.
 pub spec fn is_plain_word(word: [u8]) -> Bool {
   word.size > 0 and every byte in word { '!' <= byte <= '~' }
 }
@@ -121,21 +138,5 @@ pub proof fn reads_line(text: Str, line: [u8]) {
   } else {
     cuts_at(:spaces, text, line, "\n")
     cuts_at(:word, cut_last(:spaces, text).0, [], line)
-  }
-}
-
-// Returns what's before the text's final run of this kind, and then that run, which may be empty.
-fn cut_last(run: Run, text: Str) -> (Str, Str) {
-  claim text.bytes == result.0.bytes + result.1.bytes
-  claim run.fills(result.1) and not run.ends(result.0)
-
-  var rest = text
-  loop {
-    invariant text.starts_with(rest) and run.fills(text.bytes[rest.size..])
-
-    before = rest
-    symbol = rest.next_back() else return (rest, text)
-    proof utf8_chars_cut(before, rest.size)
-    if symbol.is_space() != (run is :spaces) { return (before, text[before.size..]) }
   }
 }
