@@ -85,20 +85,30 @@ NOTES.md.
    no row repeats before the final return. Once a touch is rung, the exit code is 0 if it's true and
    1 if it's false, unless output is lost. It's 3 just if writing to standard output failed.
 6. What `compress` prints, with its `--bells` or `--start`, stands for a touch that rings the given
-   rows again. It writes one note just if the notation is too long for an argument, and another just
-   if the touch would stop short, and it finds the line where it would. No shorter lead makes the
-   rows in a whole number of leads. Well-formed rows are refused only if there are fewer than two,
-   they differ in size, or a bell moves more than one place.
+   rows again, and `ring --file` reads it as that touch, however long it is. `compress` writes one
+   note just if the notation is too long for an argument, and another just if the touch would stop
+   short, and it finds the line where it would. No shorter lead makes the rows in a whole number of
+   leads. Well-formed rows are refused only if there are fewer than two, they differ in size, or a
+   bell moves more than one place.
+7. A file's notation and option are rung by the same code as the command line's.
+   - Nothing in the file is left out but a byte-order mark, and spaces after the notation.
+   - A final `--bells` or `--start` is found whatever spaces are around it, and changes no other
+     option. It can't be added just if it's on the command line too, or `--bells` isn't a number
+     from 1 to 33.
+   - `ring` reads no file and no standard input unless it has `--file` and no notation argument.
 
 The readers of notation, calls, callings, rows, `--start` and `--path` are each proved to accept all
 that's valid, and nothing else. `ring` refuses a request only if one of them has, if rule 3
-refuses its places, or if there's a `--call` with no `--calling`. The bell that's chosen for the
-path is the one that `--path` names, or else the highest numbered.
+refuses its places or rule 7 its file's option, if there's a `--call` with no `--calling`, if it has
+both a notation argument and `--file` or neither, or if its file can't be read or isn't UTF-8. The
+bell that's chosen for the path is the one that `--path` names, or else the highest numbered.
 
 The proofs start from what Stet's libraries make of the command line, and from the bytes that they
-read for `compress`. These are only tested, by well-known methods, and against a separate model
-that tries every option on 1 to 33 bells (src/model.tests):
-- reading the command line, a file or standard input, and so handing `compress`'s output to `ring`;
+read from a file or standard input. These are only tested, by well-known methods, and against a
+separate model that tries every option on 1 to 33 bells (src/model.tests):
+- reading the command line, a file or standard input, and so the pipe from `compress` to `ring`;
+- that a file's `--bells` takes the same numbers as the command line's, and that an option which
+  isn't the file's last two words is refused;
 - that the command as a whole accepts a valid request, and doesn't panic;
 - that ringing comes to an end;
 - the order of the bells' symbols, which the claims take from the code;
