@@ -13,6 +13,10 @@
    where it would stop short.
 7. Notation from a file gives the same output and exit code as that notation and its option would on
    the command line. All of the file is used.
+8. Every call that I give by position is made, in order, at its first chance, and no others are.
+9. Positions are refused as unreachable only if they are, and the search always ends.
+10. The letters from `--only calling`, if they fit in an argument, ring the same rows through
+    `--calling`.
 
 ## Other rules
 - The opening row is row 0. A repeat is reported against the first time that its row was rung.
@@ -21,7 +25,9 @@
 - `x` on an odd number of bells leaves the last bell still, so on five bells it's `5`.
 - No call is built in. Each has to be defined by `--call`.
 - A calling that runs out starts again, as in a touch of several parts.
-- The calling is done once its last lead has begun, and so has that lead's call, if it has one.
+- A `--calling` is done once its last lead has begun, and so has that lead's call, if it has one.
+  `--positions` are done once their last call has begun in the first part, so a later part may be
+  cut short.
 - The last call only has to begin, so `xx14 --call b=x12 --calling b` is true after two changes.
 - If the opening row returns before the calling is done, ringing goes on and that row is a repeat.
   The spec's "final return" is the one with the calling done, so `bbbp` of Plain Bob Minor is false.
@@ -34,8 +40,17 @@
 - A refusal of a file's option may be worded differently from the command line's.
 - `ring` reads no file, and no standard input, unless `--file` asks for it.
 - The number of bells comes from `--start`, `--bells` or the notation, and never from a call.
-- A call is named by one letter, in either case. It has to fit in one lead, and `--call` without
-  `--calling` is refused.
+- A call is named by one letter, in either case. It has to fit in one lead, and `--call` with
+  neither `--calling` nor `--positions` is refused.
+- Positions need a space between any two items, so `(W)(H)` is refused, and `WH` is call `w` at Home.
+  Any Unicode space or line break will do, and there may be some at either end.
+- A count or a numbered place is decimal digits, and may begin with zeros. Groups nest to any depth.
+- A position that the bells don't have, such as `:0`, or `V` on four, is one that never comes up.
+  The refusal names the call as it was written, without its count.
+- `H`, `W` and `M` are counted from the back, even if the observation bell opens somewhere else.
+- Positions with no course end after their last call are refused even if the touch would come round
+  partway through a lead.
+- `--observe` has to name a bell even if nothing uses it.
 - An option that's given twice is refused, apart from `--call`.
 - `--only` doesn't change the exit code, so a false touch exits with 1 even with `--only rows`.
 - `--path` takes a bell's number or its symbol, as in `11` or `E`. `--only path` prints numbers, and
