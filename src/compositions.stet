@@ -56,6 +56,13 @@ pub fn Composition.call_made(self, rung: Size) -> Char? {
   if call.from == rung % @lead.size { call.name } else { none }
 }
 
+// Returns the call, if any, that began in a lead of a touch with `length` changes. The first lead
+// is number 0.
+pub fn Composition.call_begun(self, number: Size, length: Size) -> read Call? {
+  call = try @calling[number % @calling.size]
+  if number * @lead.size + call.from < length { call } else { none }
+}
+
 fn Composition.call_in_lead(self, rung: Size) -> read Call? {
   @calling[rung / @lead.size % @calling.size]
 }
@@ -97,7 +104,7 @@ pub CallError is Shown {
   }
 }
 
-const plain_lead: Char = 'p'
+pub const plain_lead: Char = 'p'
 
 spec fn is_call_name(name: Str) -> Bool {
   name.lower_ascii().chars.remaining() is [letter] and letter is 'a'..='o' | 'q'..='z'

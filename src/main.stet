@@ -4,6 +4,7 @@ import io
 import system
 import ./changes { Change, Stage }
 import ./compositions { Call, Composition }
+import ./courses
 import ./notation
 import ./notation_file
 import ./recovery
@@ -24,11 +25,12 @@ data Ring {
   start: Text?,               // the opening row, if not rounds
   calls: List<(Text, Text)>,  // define a call for the lead end, as b=14, or for change 3, as b=14@3
   calling: Text?,             // a letter for each lead, with p for plain, as ppb. It repeats
+  observe: Text?,             // the observation bell, if not the highest numbered
   path: Text?,                // the bell to follow, if not the highest numbered
   only: Part?,                // print just one part
 }
 
-type Part = rows | path | truth
+type Part = rows | path | truth | calling
 
 Command is cli.Cli
 
@@ -38,6 +40,7 @@ Ring is cli.Cli {
   start as "--start ROW",
   calls as "--call LETTER=NOTATION",
   calling as "--calling LETTERS",
+  observe as "--observe BELL",
   path as "-p --path BELL",
   only as "--only"
 }
@@ -122,7 +125,7 @@ spec fn is_followed(bell: Int, name: Text?, stage: Int) -> Bool {
 }
 
 // Takes a bell's number, such as 11, or its symbol, such as E.
-fn followed_bell(name: Text?, stage: Stage) -> Bell {
+fn followed_bell(option: Str, name: Text?, stage: Stage) -> Bell {
   claim if succeeds { result < stage and is_followed(result, name, stage) }
   claim if fails {
     every bell in 0..stage { not is_followed(bell, name, stage) }
@@ -136,7 +139,7 @@ fn followed_bell(name: Text?, stage: Stage) -> Bell {
   }
 
   fail BadInput {
-    message: "--path: there's no bell '{given}' on {stage.with_noun("bell", "bells")}",
+    message: "{option}: there's no bell '{given}' on {stage.with_noun("bell", "bells")}",
   }
 }
 
@@ -330,8 +333,9 @@ fn ring(text: Str, options: Ring) -> u8 {
   method = notation.parse(text) catch e { fail BadInput { message: "notation: {e}" } }
   opening = opening_row(options, method.fewest_bells())
   lead = method.expand(opening.stage()) catch e { fail BadInput { message: "notation: {e}" } }
+  observed = followed_bell("--observe", options.observe, opening.stage())
   composition = compose(options, lead, opening.stage())
-  bell = followed_bell(options.path, opening.stage())
+  bell = followed_bell("--path", options.path, opening.stage())
 
   rung = touches.ring(opening, composition)
   repeats = truth.find_repeats(rung)
@@ -339,6 +343,7 @@ fn ring(text: Str, options: Ring) -> u8 {
     some(:rows) => print_rows(rung)
     some(:path) => print_lines(print => report.print_path(rung, lead.size, bell, print))
     some(:truth) => print_truth(rung, repeats)
+    some(:calling) => print_lines(print => print(courses.calling(rung, composition, observed)))
     none => {
       print_lines(print => {
         report.print_table(rung, composition, repeats, bell, print)

@@ -94,6 +94,27 @@ test "calls are rung, and marked where they begin" with scenarios {
   })
 }
 
+test "the calling is printed a course at a time" with scenarios {
+  with_tool(() => {
+    expect run_command("ring x16x16x16,12 --only calling") == CommandResult { stdout: "ppppp\n" }
+    expect run_command("ring x16x16x16,12 --call B=14 --calling PPPPB --only calling").stdout
+      == "ppppb ppppb ppppb\n"
+
+    // The touch comes round in its second lead, before that lead's call.
+    expect run_command("ring x14 --call b=1234 --calling b --only calling").stdout == "bp\n"
+  })
+}
+
+test "--observe chooses the bell whose return ends a course, and --path doesn't" with scenarios {
+  with_tool(() => {
+    expect run_command("ring x14x14,12 --only calling --observe 1").stdout == "p p p\n"
+    expect run_command("ring x14x14,12 --only calling --path 1").stdout == "ppp\n"
+    expect run_command("ring x14x14,12 --observe 1") == run_command("ring x14x14,12")
+    expect run_command("ring x14 --observe 5")
+      == refuses("--observe: there's no bell '5' on 4 bells")
+  })
+}
+
 test "ring says what's wrong with a call" with scenarios {
   with_tool(() => {
     expect run_command("ring x16 --call b=14")
@@ -126,6 +147,7 @@ test "no option but --call can be given twice" with scenarios {
     ("-n 6 --bells 8", "--bells"),
     ("--start 2134 --start 1234", "--start"),
     ("-p 1 -p 2", "--path"),
+    ("--observe 1 --observe 2", "--observe"),
     ("--only rows --only truth", "--only"),
     ("--file a --file b", "--file"),
   )

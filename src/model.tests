@@ -35,6 +35,7 @@ data Draw {
   shuffle: List<Pick>?,
   gives_bells: Bool,
   path: Pick?,
+  observe: Pick?,
   spelling: Spelling,
 }
 
@@ -51,6 +52,7 @@ data Request {
   start: List<Int>?,
   bells: Int?,
   path: Int?,
+  observe: Int?,
 }
 
 fn rounds(bells: Int) -> List<Int> { List.filled_by(bells, at => at + 1) }
@@ -67,6 +69,7 @@ fn Draw.fit(self, bells: Bells, only_possible: Bool) -> Request {
     start: @shuffle.map(picks => shuffled(picks, bells)),
     bells: if @gives_bells { bells } else { none },
     path: none,
+    observe: none,
   }
 
   stage = request.opening().size
@@ -80,6 +83,7 @@ fn Draw.fit(self, bells: Bells, only_possible: Bool) -> Request {
   calls = request.calls
   request.calling = @calling.map(pick => copy calls.get(pick % (calls.size + 1)))
   request.path = @path.map(pick => pick % stage + 1)
+  request.observe = @observe.map(pick => pick % stage + 1)
   request
 }
 
@@ -106,6 +110,10 @@ fn Spelling.cased(self, text: Str) -> Text {
   if @is_lower { text.lower_ascii() } else { text.upper_ascii() }
 }
 
+fn Spelling.bell(self, bell: Int) -> Text {
+  if self is :dotted { "{bell}" } else { @cased(symbol(bell)) }
+}
+
 fn Spelling.notation(self, changes: Changes) -> Text {
   var text = ""
   for at, named in changes {
@@ -124,9 +132,8 @@ fn Request.options(self, spelling: Spelling) -> Text {
   var options = ""
   if @bells is some(bells) { options.add(" -n {bells}") }
   if @start is some(row) { options.add(" --start {spelling.cased(spell(row))}") }
-  if @path is some(bell) {
-    options.add(" -p {if spelling is :dotted { "{bell}" } else { spelling.cased(symbol(bell)) }}")
-  }
+  if @path is some(bell) { options.add(" -p {spelling.bell(bell)}") }
+  if @observe is some(bell) { options.add(" --observe {spelling.bell(bell)}") }
 
   for call in @calls {
     letter = if spelling is :spaced { call.letter.upper_ascii() } else { call.letter }
@@ -134,7 +141,7 @@ fn Request.options(self, spelling: Spelling) -> Text {
     if call.position is some(position) { options.add("@{position}") }
   }
 
-  if @calls.size > 0 or @calling.size > 1 {
+  if @calling.size > 1 or (@calling.size == 1 and @calls.size > 0) {
     letters = @calling.map(call => "{call?.letter else "p"}")
     gap = if spelling is :spaced { " " } else { "" }
     options.add(" --calling '{spelling.cased(letters.join(gap))}'")
@@ -245,6 +252,31 @@ fn model_path(touch: [Rung], lead_size: Int, bell: Int) -> Text {
   text + "\n"
 }
 
+fn Request.observed_place(self, row: [Int]) -> Int {
+  (row.find(@observe else row.size) else panic("each row has each bell")) + 1
+}
+
+fn Request.is_course_end(self, row: [Int]) -> Bool {
+  @observed_place(row) == @observed_place(@opening())
+}
+
+// The rows of each lead that was begun, in each course.
+fn Request.courses(self, touch: [Rung]) -> List<List<List<Rung>>> {
+  var courses: List<List<List<Rung>>> = [[]]
+  for lead in touch[1..].chunks(@lead().size) {
+    courses[courses.size - 1].push(lead)
+    if @is_course_end(lead[lead.size - 1].row) { courses.push([]) }
+  }
+
+  courses.filter(course => course.size > 0)
+}
+
+fn letter_of(lead: [Rung]) -> Text { lead.filter_map(rung => rung.call).first() else "p" }
+
+fn model_calling(request: Request, touch: [Rung]) -> Text {
+  request.courses(touch).map(course => course.map(letter_of).join("")).join(" ")
+}
+
 // Names a change by the places in which two rows have the same bell.
 fn change_between(before: [Int], after: [Int]) -> Text {
   still = rounds(before.size).filter(place => before[place - 1] == after[place - 1])
@@ -302,6 +334,13 @@ fn check_touch(request: Request, spelling: Spelling) {
     stdout: "{model_table(touch, repeats, lead_size, bell)}\n{truth}",
   }
 
+  // The printed calling rings the same rows.
+  letters = model_calling(request, touch)
+  expect run_command("ring --only calling {arguments}")
+    == CommandResult { exit_code, stdout: "{letters}\n" }
+  uncalled = Request { ..request, calling: [] }.arguments(spelling)
+  expect run_command("ring --only rows --calling '{letters}' {uncalled}") == printed
+
   // The recovered notation rings the same rows, as far as the first return of the opening one.
   recovered = run_command("compress", input: printed.stdout)
   length = (rows[1..].find(rows[0]) else panic("the rows come round")) + 2
@@ -345,6 +384,7 @@ fn even_draw(edit rng: random.Rng) -> Draw {
     shuffle: if rng.below(2) == 0 { even_picks(edit rng, 1, 33) } else { none },
     gives_bells: rng.below(2) == 0,
     path: even_picks(edit rng, 0, 1).first(),
+    observe: even_picks(edit rng, 0, 1).first(),
     spelling: Spelling.all[rng.below(Spelling.all.size)],
   }
 }
@@ -384,7 +424,7 @@ fn check_file(request: Request, spelling: Spelling, layout: Layout) {
   }
 
   write_file("lead", layout.file(line))
-  for only in ["", "--only rows", "--only path", "--only truth"] {
+  for only in ["", "--only rows", "--only path", "--only truth", "--only calling"] {
     expected = run_command("ring {only} {request.arguments(spelling)}")
     options = "{only} {rest.options(spelling)}"
     expect run_command("ring --file lead {options}") == expected
