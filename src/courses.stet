@@ -1,6 +1,8 @@
 // A course runs until a lead ends with the observation bell in the place that it opened in, or
 // until the touch ends.
 import ./compositions { Composition }
+import ./leads
+import ./positions
 import ./rows { Bell, Row }
 
 fn is_home(rung: [Row], at: Size, observed: Bell) -> Bool {
@@ -17,4 +19,30 @@ pub fn calling(rung: [Row], composition: Composition, observed: Bell) -> Text {
   }
 
   letters
+}
+
+// Prints each course's last row, and the calls that began in it.
+pub fn print_courses<E>(
+  rung: [Row],
+  composition: Composition,
+  observed: Bell,
+  print: fn(Str) fails E,
+) {
+  (length, lead) = (rung.size - 1, composition.lead)
+  var calls = List<Text>()
+  for number in 0..length.ceil_div(lead.size) {
+    start = number * lead.size
+    if composition.call_begun(number, length) is some(call) {
+      // The lead's last row can't be used, since the touch may come round before it.
+      place = leads.end_place(lead, call, rung[start].place_of(observed))
+      calls.push(positions.write(call.name, place, leads.last_change(lead, call)))
+    }
+
+    // A touch ends with its opening row, so its last course does too.
+    end = min(start + lead.size, length)
+    if is_home(rung, end, observed) {
+      print("{rung[end]}  {calls.join(" ")}".trim_end())
+      calls.clear()
+    }
+  }
 }

@@ -30,7 +30,7 @@ data Ring {
   only: Part?,                // print just one part
 }
 
-type Part = rows | path | truth | calling
+type Part = rows | path | truth | calling | courses
 
 Command is cli.Cli
 
@@ -344,6 +344,8 @@ fn ring(text: Str, options: Ring) -> u8 {
     some(:path) => print_lines(print => report.print_path(rung, lead.size, bell, print))
     some(:truth) => print_truth(rung, repeats)
     some(:calling) => print_lines(print => print(courses.calling(rung, composition, observed)))
+    some(:courses) =>
+      print_lines(print => courses.print_courses(rung, composition, observed, print))
     none => {
       print_lines(print => {
         report.print_table(rung, composition, repeats, bell, print)

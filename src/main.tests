@@ -105,6 +105,26 @@ test "the calling is printed a course at a time" with scenarios {
   })
 }
 
+test "each course is printed with its last row and its calls" with scenarios {
+  with_tool(() => {
+    expect run_command("ring x16x16x16,12 --only courses") == CommandResult { stdout: "123456\n" }
+
+    calls = "--call b=3.1 --call s=3.123 --calling pbpbps"
+    expect run_command("ring 3,1.5.1.5.1 {calls} --observe 3 --only courses")
+      == CommandResult { stdout: "14325  I W sB W B\n12345  sT\n" }
+  })
+}
+
+test "an unfinished lead's call is named as if the lead were finished" with scenarios {
+  with_tool(() => {
+    // The tenor is back in fourth's after two changes, but would end the lead in third's.
+    expect run_command("ring xx14 --call b=x12 --calling b --only courses").stdout == "1234  W\n"
+
+    // The second lead's call never begins.
+    expect run_command("ring x14 --call b=1234 --calling b --only courses").stdout == "1234  W\n"
+  })
+}
+
 test "--observe chooses the bell whose return ends a course, and --path doesn't" with scenarios {
   with_tool(() => {
     expect run_command("ring x14x14,12 --only calling --observe 1").stdout == "p p p\n"

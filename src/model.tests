@@ -194,8 +194,41 @@ fn fewest_bells(lead: Changes) -> Int {
 
 fn Request.opening(self) -> List<Int> { @start else rounds(@bells else fewest_bells(@lead())) }
 
-// A row, and the call, if any, that began with the change that made it.
-data Rung { row: List<Int>, call: Text? = none }
+// A row, and the call, if any, that began with the change that made it. With a call, it has the
+// position that the call was made at.
+data Rung { row: List<Int>, call: Text? = none, position: Text? = none }
+
+fn Request.first_called(self, called: Call?) -> Int {
+  call = called else return 1
+  call.position else (@lead().size - call.changes.size + 1)
+}
+
+// Returns a whole lead's rows, and the one before them.
+fn Request.ring_lead(self, from: [Int], called: Call?) -> List<List<Int>> {
+  var lead = @lead(), rows: List<List<Int>> = [from]
+  if called is some(call) {
+    for at, named in call.changes { lead[@first_called(called) - 1 + at] = named }
+  }
+
+  for at, named in lead {
+    rows.push(next_row(rows[at], named) else panic("they're possible"))
+  }
+
+  rows
+}
+
+// Every way to write where the observation bell is at the end of these rows, the usual one first.
+fn Request.positions_after(self, rows: [List<Int>]) -> List<Text> {
+  (before, end) = (rows[rows.size - 2], rows[rows.size - 1])
+  (n, place) = (end.size, @observed_place(end))
+  places = [n, n - 1, if n > 1 and before[1] == end[1] { 2 } else { 3 }, 2, 3, 4, n - 2, 5]
+  var positions = List<Text>()
+  for at, named in places {
+    if named == place { positions.push("HWBITFMV"[at..at + 1]) }
+  }
+
+  positions + [":{place}"]
+}
 
 // Returns none if a change is impossible.
 fn Request.touch(self) -> List<Rung>? {
@@ -205,15 +238,17 @@ fn Request.touch(self) -> List<Rung>? {
   var touch: List<Rung> = [Rung { row: opening }], is_calling_done = false
   loop {
     for number, called in @calling {
-      var lead = @lead(), first_called = 1
-      if called is some(call) {
-        first_called = call.position else (lead.size - call.changes.size + 1)
-        for at, named in call.changes { lead[first_called - 1 + at] = named }
-      }
+      rows = @ring_lead(touch[touch.size - 1].row, called)
+      first_called = @first_called(called)
+      for at, row in rows[1..] {
+        touch.push(
+          if at + 1 == first_called and called is some(call) {
+            Rung { row, call: call.letter, position: @positions_after(rows)[0] }
+          } else {
+            Rung { row }
+          }
+        )
 
-      for at, named in lead {
-        row = try next_row(touch[touch.size - 1].row, named)
-        touch.push(Rung { row, call: if at + 1 == first_called { called?.letter } else { none } })
         if number == @calling.size - 1 and at + 1 == first_called { is_calling_done = true }
         if is_calling_done and row == opening { return touch }
       }
@@ -277,6 +312,14 @@ fn model_calling(request: Request, touch: [Rung]) -> Text {
   request.courses(touch).map(course => course.map(letter_of).join("")).join(" ")
 }
 
+fn model_courses(request: Request, touch: [Rung]) -> Text {
+  as_lines(request.courses(touch).map(course => {
+    rungs = course.flat_map(lead => lead)
+    calls = rungs.filter_map(rung => "{(try rung.call).replace("b", "")}{try rung.position}")
+    spell(rungs[rungs.size - 1].row) + if calls.is_empty() { "" } else { "  {calls.join(" ")}" }
+  }))
+}
+
 // Names a change by the places in which two rows have the same bell.
 fn change_between(before: [Int], after: [Int]) -> Text {
   still = rounds(before.size).filter(place => before[place - 1] == after[place - 1])
@@ -333,6 +376,9 @@ fn check_touch(request: Request, spelling: Spelling) {
     exit_code,
     stdout: "{model_table(touch, repeats, lead_size, bell)}\n{truth}",
   }
+
+  expect run_command("ring --only courses {arguments}")
+    == CommandResult { exit_code, stdout: model_courses(request, touch) }
 
   // The printed calling rings the same rows.
   letters = model_calling(request, touch)
@@ -424,7 +470,9 @@ fn check_file(request: Request, spelling: Spelling, layout: Layout) {
   }
 
   write_file("lead", layout.file(line))
-  for only in ["", "--only rows", "--only path", "--only truth", "--only calling"] {
+  for only in [
+    "", "--only rows", "--only path", "--only truth", "--only calling", "--only courses",
+  ] {
     expected = run_command("ring {only} {request.arguments(spelling)}")
     options = "{only} {rest.options(spelling)}"
     expect run_command("ring --file lead {options}") == expected
