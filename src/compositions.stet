@@ -7,10 +7,12 @@ import ./notation { NotationError }
 pub data Call { name: Char, from: Size, changes: List<Change> } where changes.size > 0
 
 // The calling has an item for each lead, which is none for a plain one. It starts again when it
-// runs out.
-pub data Composition { lead: List<Change>, calling: List<Call?> }
+// runs out. A touch has to begin its first `needed_leads`, but may come round in any plain leads
+// after those.
+pub data Composition { lead: List<Change>, calling: List<Call?>, needed_leads: Size }
   where lead.size > 0,
-    calling.size > 0,
+    0 < needed_leads <= calling.size,
+    calling[needed_leads..].all(called => called is none),
     lead.all(change => change.moves.size == lead[0].moves.size),
     calling.all(called => if called is some(call) { call.fits(lead) } else { true })
 
@@ -24,7 +26,7 @@ pub spec fn Composition.is_plain_course(self) -> Bool { @calling is [none] }
 pub fn Composition.plain_course(lead: [Change]) -> Composition {
   claim result.lead == lead and result.is_plain_course()
 
-  Composition { lead, calling: [none] }
+  Composition { lead, calling: [none], needed_leads: 1 }
 }
 
 pub fn Composition.stage(self) -> Stage { @lead[0].moves.size }
@@ -67,16 +69,18 @@ fn Composition.call_in_lead(self, rung: Size) -> read Call? {
   @calling[rung / @lead.size % @calling.size]
 }
 
-// After this many changes, every lead of the calling has begun, and so has every call.
+// After this many changes, every needed lead has begun, and so has every call.
 pub spec fn Composition.is_called_by(self, rung: Int) -> Bool {
-  every number, called in @calling { number * @lead.size + (called?.from else 0) < rung }
+  every number, called in @calling {
+    if number < @needed_leads { number * @lead.size + (called?.from else 0) < rung }
+  }
 }
 
-// A touch can't end until the calling's last lead has begun, and so has that lead's call.
+// A touch can't end until the last needed lead has begun, and so has that lead's call.
 pub fn Composition.fewest_changes(self) -> Size {
   claim @is_called_by(result) and not @is_called_by(result - 1)
 
-  last = @calling.size - 1
+  last = @needed_leads - 1
   last * @lead.size + (@calling[last]?.from else 0) + 1
 }
 
@@ -163,10 +167,12 @@ spec fn lead_letters(letters: Str) -> [Char] {
   letters.lower_ascii().chars.remaining().filter(letter => not letter.is_space())
 }
 
-// There's a lead for each letter, in order, and it has the call that its letter names.
+// There's a lead for each letter, in order, and it has the call that its letter names. All of
+// them are needed.
 pub spec fn Composition.follows(self, letters: Str) -> Bool {
   named = lead_letters(letters)
-  @calling.size == named.size and every at, called in @calling { is_named(called, named[at]) }
+  @needed_leads == @calling.size == named.size
+    and every at, called in @calling { is_named(called, named[at]) }
 }
 
 spec fn is_named(called: Call?, letter: Char) -> Bool {
@@ -176,6 +182,18 @@ spec fn is_named(called: Call?, letter: Char) -> Bool {
 spec fn have_different_names(calls: [Call]) -> Bool {
   every later in 0..calls.size {
     every earlier in 0..later { calls[earlier].name != calls[later].name }
+  }
+}
+
+pub fn check_names(calls: [Call]) {
+  claim succeeds == have_different_names(calls)
+
+  for at, call in calls {
+    invariant have_different_names(calls[..at])
+
+    if calls[..at].any(earlier => earlier.name == call.name) {
+      fail CallError.defined_twice(call.name)
+    }
   }
 }
 
@@ -195,16 +213,8 @@ pub fn Composition.called(lead: [Change], calls: [Call], letters: Str) -> Compos
       and named.size > 0
       and every letter in named { letter == 'p' or calls.any(call => call.name == letter) })
 
-  var by_name = Map<Char, Call>(), calling = List<Call?>()
-  for at, call in calls {
-    invariant have_different_names(calls[..at])
-    invariant every done in calls[..at] { by_name.has(done.name) }
-    invariant every name, done in by_name { done.name == name and calls[..at].has(done) }
-
-    if by_name.has(call.name) { fail CallError.defined_twice(call.name) }
-    by_name[call.name] = call
-  }
-
+  check_names(calls)
+  var calling = List<Call?>()
   for letter in letters.lower_ascii().chars {
     invariant _rest.chars.remaining().filter(each => not each.is_space()) == named[calling.size..]
     invariant every at, called in calling { is_named(called, named[at]) }
@@ -215,11 +225,11 @@ pub fn Composition.called(lead: [Change], calls: [Call], letters: Str) -> Compos
     if letter == plain_lead {
       calling.push(none)
     } else if not letter.is_space() {
-      call = by_name.get(letter) else fail CallError.undefined(letter)
+      call = calls.first_where(each => each.name == letter) else fail CallError.undefined(letter)
       calling.push(call)
     }
   }
 
   if calling.is_empty() { fail CallError.no_leads }
-  Composition { lead, calling }
+  Composition { lead, needed_leads: calling.size, calling }
 }

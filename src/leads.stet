@@ -18,3 +18,8 @@ pub fn end_place(lead: [Change], called: Call?, start: Place) -> Place {
   for at in 0..lead.size { place += change_at(lead, called, at).moves[place].step }
   place
 }
+
+// Returns the place that each bell ends the lead in, by the one that it starts in.
+pub fn end_places(lead: [Change], called: Call?) -> List<Place> {
+  List.filled_by(lead[0].moves.size, start => end_place(lead, called, Place(start)))
+}

@@ -2,11 +2,13 @@
 import cli
 import io
 import system
-import ./changes { Change, Stage }
+import ./changes { Change, Place, Stage }
 import ./compositions { Call, Composition }
 import ./courses
 import ./notation
 import ./notation_file
+import ./placing
+import ./positions
 import ./recovery
 import ./report
 import ./rows { Bell, Row }
@@ -25,6 +27,7 @@ data Ring {
   start: Text?,               // the opening row, if not rounds
   calls: List<(Text, Text)>,  // define a call for the lead end, as b=14, or for change 3, as b=14@3
   calling: Text?,             // a letter for each lead, with p for plain, as ppb. It repeats
+  positions: Text?,           // where each call leaves the observation bell, as '3(W H W) sH'
   observe: Text?,             // the observation bell, if not the highest numbered
   path: Text?,                // the bell to follow, if not the highest numbered
   only: Part?,                // print just one part
@@ -40,6 +43,7 @@ Ring is cli.Cli {
   start as "--start ROW",
   calls as "--call LETTER=NOTATION",
   calling as "--calling LETTERS",
+  positions as "--positions TEXT",
   observe as "--observe BELL",
   path as "-p --path BELL",
   only as "--only"
@@ -88,7 +92,7 @@ spec fn Ring.calls_for(self, composition: Composition, stage: Int) -> Bool {
   }
 }
 
-fn compose(options: Ring, lead: [Change], stage: Stage) -> Composition {
+fn compose(options: Ring, lead: [Change], stage: Stage, home: Place) -> Composition {
   claim if succeeds { result.lead == lead and options.calls_for(result, stage) }
   claim if fails {
     Call.parse failed _
@@ -105,17 +109,24 @@ fn compose(options: Ring, lead: [Change], stage: Stage) -> Composition {
     })
   }
 
-  if options.calling is some(letters) {
-    return Composition.called(lead, calls, letters) catch e {
+  match (options.calling, options.positions) {
+    (some(letters), none) => Composition.called(lead, calls, letters) catch e {
       fail BadInput { message: "--calling: {e}" }
     }
+    (none, some(text)) => {
+      compositions.check_names(calls)
+      placing.compose(lead, calls, positions.parse(text, calls), home)
+    } catch e {
+      fail BadInput { message: "--positions: {e}" }
+    }
+    (some(_), some(_)) => fail BadInput {
+      message: "ring takes --calling or --positions, but not both",
+    }
+    (none, none) if calls.is_empty() => Composition.plain_course(lead)
+    (none, none) => fail BadInput {
+      message: "--call needs --calling or --positions, to say which leads have the call",
+    }
   }
-
-  if not calls.is_empty() {
-    fail BadInput { message: "--call needs --calling, to say which leads have the call" }
-  }
-
-  Composition.plain_course(lead)
 }
 
 spec fn is_followed(bell: Int, name: Text?, stage: Int) -> Bool {
@@ -334,7 +345,7 @@ fn ring(text: Str, options: Ring) -> u8 {
   opening = opening_row(options, method.fewest_bells())
   lead = method.expand(opening.stage()) catch e { fail BadInput { message: "notation: {e}" } }
   observed = followed_bell("--observe", options.observe, opening.stage())
-  composition = compose(options, lead, opening.stage())
+  composition = compose(options, lead, opening.stage(), opening.place_of(observed))
   bell = followed_bell("--path", options.path, opening.stage())
 
   rung = touches.ring(opening, composition)

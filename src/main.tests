@@ -138,7 +138,7 @@ test "--observe chooses the bell whose return ends a course, and --path doesn't"
 test "ring says what's wrong with a call" with scenarios {
   with_tool(() => {
     expect run_command("ring x16 --call b=14")
-      == refuses("--call needs --calling, to say which leads have the call")
+      == refuses("--call needs --calling or --positions, to say which leads have the call")
     expect run_command("ring x16 --call b=18 --calling b")
       == refuses("--call b: there's no place 8 on 6 bells")
     expect run_command("ring x16 --calling pb")
@@ -155,6 +155,102 @@ test "ring says what's wrong with a call" with scenarios {
   })
 }
 
+const plain_bob = "x16x16x16,12 --call b=14 --call s=1234"
+const cambridge = "x38x14x1258x36x14x58x16x78,12 --call b=14 --call s=1234"
+
+test "published compositions have their course ends and lengths" with scenarios {
+  extent = """
+    145236  W H
+    134256  W
+    125346  W H
+    142356  W
+    135426  W H
+    124356  W sH
+    135246  W H
+    143256  W
+    125436  W H
+    132456  W
+    145326  W H
+    123456  W sH
+
+    """
+  with_tool(() => {
+    expect run_command("ring {plain_bob} --positions '3(W H W) sH' --only courses")
+      == CommandResult { stdout: extent }
+    expect run_command("ring {cambridge} --positions 'B 3H 4(2M 2W 3H)' --only truth")
+      == CommandResult { stdout: "True: 5,056 changes on 8 bells, and no row repeats.\n" }
+  })
+}
+
+test "positions start again only after a course end" with scenarios {
+  with_tool(() => {
+    expect run_command("ring x18x18x18x18,12 --call b=14 --positions 'M W' --only calling")
+      == CommandResult { exit_code: 1, stdout: "pppppbp bpppppp ".repeat(5).trim() + "\n" }
+  })
+}
+
+test "positions are those of the observation bell, and not of the path's" with scenarios {
+  options = "--positions '( Sb st ) :4' --observe 5 --path 2 --only courses"
+  with_tool(() => {
+    expect run_command("ring {plain_bob} {options}") == CommandResult {
+      stdout: "143652  sB sT\n126354  F\n136452  sB sT\n124653  F\n164352  sB sT\n123456  F\n",
+    }
+  })
+}
+
+test "a touch may come round between its last call and the course end" with scenarios {
+  with_tool(() => {
+    expect run_command("ring {cambridge} --positions 'W sW' --only courses")
+      == CommandResult { stdout: "15243678  W\n12345678  sW\n" }
+  })
+}
+
+test "a return before the last call is a repeat" with scenarios {
+  with_tool(() => {
+    printed = run_command("ring {plain_bob} --positions 4H --only truth")
+    expect printed.exit_code == 1 and printed.stdout.starts_with("Row 180 repeats row 0: 123456\n")
+  })
+}
+
+test "ring says which call can't be reached" with scenarios {
+  with_tool(() => {
+    expect run_command("ring {plain_bob} --positions sW --observe 1")
+      == refuses("--positions: plain leads would never bring up call 1, 'sW'")
+    for call in [":0", ":1", "s:7", ":99999999999999999999"] {
+      expect run_command("ring {plain_bob} --positions '2W 3{call} H'")
+        == refuses("--positions: plain leads would never bring up call 3, '{call}'")
+    }
+
+    // A bob takes the tenor into the hunt, where plain leads leave it.
+    expect run_command("ring 3,1.5.1.5.1 --call b=3.1 --positions I")
+      == refuses("--positions: plain leads would never reach a course end after the last call, 'I'")
+  })
+}
+
+test "ring says what's wrong with its positions" with scenarios {
+  (options, message) = each(
+    ("''", "there are no calls"),
+    ("'W(H)'", "can't read 'W(H)'. Put spaces between calls, as in 2H sW :6 3(W H)"),
+    ("'2(W H'", "the brackets don't match"),
+    ("'W ()'", "a group needs at least one call"),
+    ("xH", "'xH' needs call 'x', which --call doesn't define"),
+    ("pH", "'pH' isn't a call, since p is a plain lead"),
+    ("'99999(99999(99999(99999H)))'", "there are more than 10,000 calls"),
+    ("H --call S=1256", "call 's' is defined twice"),
+  )
+  with_tool(() => {
+    expect run_command("ring {plain_bob} --positions {options}")
+      == refuses("--positions: {message}")
+  })
+}
+
+test "a touch can't have both a calling and positions" with scenarios {
+  with_tool(() => {
+    expect run_command("ring {plain_bob} --positions H --calling b")
+      == refuses("ring takes --calling or --positions, but not both")
+  })
+}
+
 test "a second calling doesn't quietly replace the first" with scenarios {
   with_tool(() => {
     expect run_command("ring x16x16x16,12 --call b=14 --calling bbb --calling pb --only truth")
@@ -167,6 +263,7 @@ test "no option but --call can be given twice" with scenarios {
     ("-n 6 --bells 8", "--bells"),
     ("--start 2134 --start 1234", "--start"),
     ("-p 1 -p 2", "--path"),
+    ("--positions H --positions W", "--positions"),
     ("--observe 1 --observe 2", "--observe"),
     ("--only rows --only truth", "--only"),
     ("--file a --file b", "--file"),
