@@ -44,11 +44,15 @@ type Changes = List<List<Int>>
 
 data Call { letter: Text, changes: Changes, position: Int? }
 
+// A call that's given by its position, such as H or :6.
+data Placed { call: Call, position: Text }
+
 // What a ringer asks for.
 data Request {
   sections: List<Changes>,
   calls: List<Call>,
   calling: List<Call?>,
+  positions: List<Placed> = [],
   start: List<Int>?,
   bells: Int?,
   path: Int?,
@@ -147,6 +151,20 @@ fn Request.options(self, spelling: Spelling) -> Text {
     options.add(" --calling '{spelling.cased(letters.join(gap))}'")
   }
 
+  if @positions.size > 0 {
+    items = @positions.map(placed => {
+      letter = if spelling is :dotted {
+        placed.call.letter
+      } else {
+        placed.call.letter.replace("b", "")
+      }
+
+      spelling.cased(letter + placed.position)
+    })
+
+    options.add(" --positions '{items.join(" ")}'")
+  }
+
   options
 }
 
@@ -230,14 +248,56 @@ fn Request.positions_after(self, rows: [List<Int>]) -> List<Text> {
   positions + [":{place}"]
 }
 
-// Returns none if a change is impossible.
+// Adds plain leads to a part until `is_due` accepts the row that they've reached, and returns that
+// row. This is none if they come back to the first row, as they'd then only repeat themselves.
+fn Request.ring_plain(
+  self,
+  edit part: List<Call?>,
+  first: [Int],
+  is_due: fn([Int]) -> Bool,
+) -> List<Int>? {
+  var row = copy first
+  while not is_due(row) {
+    part.push(none)
+    row = @ring_lead(row, none)[@lead().size]
+    if row == first { return none }
+  }
+
+  row
+}
+
+// Returns the calling of a part that begins with this row, or none if it can't be finished.
+fn Request.part(self, first: [Int]) -> List<Call?>? {
+  if @positions.is_empty() { return @calling }
+  var part = List<Call?>(), row = copy first
+  for placed in @positions {
+    row = try @ring_plain(edit part, row, from => {
+      @positions_after(@ring_lead(from, placed.call)).has(placed.position)
+    })
+
+    part.push(placed.call)
+    row = @ring_lead(row, placed.call)[@lead().size]
+  }
+
+  _ = try @ring_plain(edit part, row, end => @is_course_end(end))
+  part
+}
+
+// Returns none if a change is impossible, or a position is out of reach.
 fn Request.touch(self) -> List<Rung>? {
   opening = @opening()
   for named in @lead() + @calls.flat_map(call => call.changes) { _ = try next_row(opening, named) }
 
   var touch: List<Rung> = [Rung { row: opening }], is_calling_done = false
   loop {
-    for number, called in @calling {
+    part = try @part(touch[touch.size - 1].row)
+    last = if @positions.is_empty() {
+      part.size - 1
+    } else {
+      try part.find_last_where(called => called is not none)
+    }
+
+    for number, called in part {
       rows = @ring_lead(touch[touch.size - 1].row, called)
       first_called = @first_called(called)
       for at, row in rows[1..] {
@@ -249,7 +309,7 @@ fn Request.touch(self) -> List<Rung>? {
           }
         )
 
-        if number == @calling.size - 1 and at + 1 == first_called { is_calling_done = true }
+        if number == last and at + 1 == first_called { is_calling_done = true }
         if is_calling_done and row == opening { return touch }
       }
     }
@@ -356,9 +416,8 @@ fn check_touch(request: Request, spelling: Spelling) {
   arguments = request.arguments(spelling)
   printed = run_command("ring --only rows {arguments}")
   touch = request.touch() else {
-    expect printed.exit_code == 2
-      and printed.stdout == ""
-      and printed.stderr.contains("nobody to swap with")
+    reason = if request.positions.is_empty() { "nobody to swap with" } else { "would never" }
+    expect printed.exit_code == 2 and printed.stdout == "" and printed.stderr.contains(reason)
     return
   }
 
@@ -384,7 +443,7 @@ fn check_touch(request: Request, spelling: Spelling) {
   letters = model_calling(request, touch)
   expect run_command("ring --only calling {arguments}")
     == CommandResult { exit_code, stdout: "{letters}\n" }
-  uncalled = Request { ..request, calling: [] }.arguments(spelling)
+  uncalled = Request { ..request, calling: [], positions: [] }.arguments(spelling)
   expect run_command("ring --only rows --calling '{letters}' {uncalled}") == printed
 
   // The recovered notation rings the same rows, as far as the first return of the opening one.
@@ -441,6 +500,56 @@ fn even_section(edit rng: random.Rng) -> Section {
 
 fn even_picks(edit rng: random.Rng, fewest: Size, most: Size) -> List<Pick> {
   List.filled_by(fewest + rng.below(most - fewest + 1), _ => Pick(rng.below(100)))
+}
+
+// Picks a call, and a position for it.
+data DrawnPosition { call: Pick, plain_leads: Pick, name: Pick }
+type DrawnPositions = List<DrawnPosition> where 1 <= it.size <= 5
+
+// Most positions never come up, so most of these are found by ringing some leads and looking.
+fn Request.by_positions(self, drawn: [DrawnPosition]) -> Request {
+  var request = Request { ..self, calling: [] }, row = @opening()
+  if @calls.is_empty() {
+    request.calls.push(Call { letter: "b", changes: [[1]], position: none })
+  }
+
+  for picks in drawn {
+    call = request.calls[picks.call % request.calls.size]
+    for _ in 0..(picks.plain_leads % 8) { row = @ring_lead(row, none)[@lead().size] }
+    rows = @ring_lead(row, call)
+    names: List<Text> = if picks.name < 90 {
+      @positions_after(rows)
+    } else {
+      ["H", "W", "M", "I", "T", "F", "V", "B", ":0", ":{picks.plain_leads % 35}"]
+    }
+
+    request.positions.push(Placed { call, position: names[picks.name % names.size] })
+    row = rows[@lead().size]
+  }
+
+  request
+}
+
+fn check_positions(draw: Draw, drawn: [DrawnPosition], bells: Bells) {
+  request = draw.fit(bells, only_possible: true).by_positions(drawn)
+  scenarios.run(main.main, autostart: false, () => check_touch(request, draw.spelling))
+}
+
+test "a touch by positions matches the model" (draw: Draw, drawn: DrawnPositions, bells: FewBells)
+    with scenarios {
+  check_positions(draw, drawn, bells)
+}
+
+test "evenly drawn positions match the model on each number of bells" with scenarios {
+  set_time_limit(120s)
+  bells = each(1..=33)
+  var rng = random.new(u64(100 * bells + each(0..if bells <= 8 { 25 } else { 3 })))
+  drawn = List.filled_by(1 + rng.below(5), _ => {
+    picks = even_picks(edit rng, 3, 3)
+    DrawnPosition { call: picks[0], plain_leads: picks[1], name: picks[2] }
+  })
+
+  check_positions(even_draw(edit rng), drawn, bells)
 }
 
 const gaps: List<Text> = [" ", "\t", "\n", "\r\n", "\r", " \n\n\t", "\u{c}", "\u{85}", "\u{2028}"]

@@ -83,3 +83,34 @@ BEGIN {
 }' > nearly_symmetric
 timeout 60 "$PROGRAM" compress nearly_symmetric > notation 2> note
 grep -q 'x14x14.12.34x14x14' notation
+
+# Fails unless the command is refused in good time, with these words and no output.
+expect_refusal() {
+  words=$1
+  shift
+  code=0
+  timeout 20 "$PROGRAM" "$@" > printed 2> refusal || code=$?
+  test "$code" = 2
+  test ! -s printed
+  grep -qF -- "$words" refusal
+}
+
+# The most calls there can be, in 10,000 courses of Plain Bob Major. Two more bring it round.
+bob_major='x18x18x18x18,12 --call b=14'
+code=0
+"$PROGRAM" ring $bob_major --positions '100(100H)' --only courses > courses || code=$?
+test "$code" = 1
+test "$(grep -c '  H$' courses)" = 10002
+test "$(tail -n 1 courses)" = '12345678  H'
+expect_refusal '10,000 calls' ring $bob_major --positions '100(100H) H'
+
+# The 158 letters of a peal of Cambridge ring the same rows as its positions.
+cambridge='x38x14x1258x36x14x58x16x78,12 --call b=14'
+letters=$("$PROGRAM" ring $cambridge --positions 'B 3H 4(2M 2W 3H)' --only calling)
+test "$(printf %s "$letters" | tr -d ' ' | wc -c)" -eq 158
+"$PROGRAM" ring $cambridge --positions 'B 3H 4(2M 2W 3H)' --only rows > peal
+"$PROGRAM" ring $cambridge --calling "$letters" --only rows | cmp - peal
+
+# Tracing a lead of a million changes again for each call would take minutes.
+awk 'BEGIN { for (at = 0; at < 1000000; at++) printf "x"; print "18" }' > long_lead
+expect_refusal "call 10000, ':1'" ring --file long_lead --call b=18 --positions '9999H :1'
