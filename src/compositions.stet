@@ -16,7 +16,7 @@ pub data Composition { lead: List<Change>, calling: List<Call?>, needed_leads: S
     lead.all(change => change.moves.size == lead[0].moves.size),
     calling.all(called => if called is some(call) { call.fits(lead) } else { true })
 
-fn Call.fits(self, lead: [Change]) -> Bool {
+pub fn Call.fits(self, lead: [Change]) -> Bool {
   @from <= lead.size - @changes.size
     and @changes.all(change => change.moves.size == lead[0].moves.size)
 }

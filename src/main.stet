@@ -84,8 +84,31 @@ spec fn Ring.defines(self, call: Call, lead_size: Int, stage: Int) -> Bool {
   any given in @calls { call.is_defined_by(given.0, given.1, lead_size, stage) }
 }
 
-// Each lead has the call that --calling names for it, as --call defines it.
-spec fn Ring.calls_for(self, composition: Composition, stage: Int) -> Bool {
+// The calls are those of --call, in order, and the calling is the one that --positions asks for.
+spec fn Ring.places_calls(
+  self,
+  text: Str,
+  composition: Composition,
+  stage: Int,
+  home: Int,
+) -> Bool {
+  any calls: List<Call> {
+    calls.size == @calls.size
+      and (every at, call in calls {
+        call.is_defined_by(@calls[at].0, @calls[at].1, composition.lead.size, stage)
+      })
+      and positions.parse(text, calls) returns wanted
+      and placing.Plan { lead: composition.lead, calls, wanted, home }.is_followed_by(composition)
+  }
+}
+
+// Each lead has the call that --calling names for it, as --call defines it, or else the one that
+// --positions puts there, for an observation bell that opens in the place `home`.
+spec fn Ring.calls_for(self, composition: Composition, stage: Int, home: Int) -> Bool {
+  if @positions is some(text) {
+    return @calling is none and @places_calls(text, composition, stage, home)
+  }
+
   letters = @calling else return @calls.is_empty() and composition.is_plain_course()
   composition.follows(letters) and every called in composition.calling {
     if called is some(call) { @defines(call, composition.lead.size, stage) }
@@ -93,15 +116,26 @@ spec fn Ring.calls_for(self, composition: Composition, stage: Int) -> Bool {
 }
 
 fn compose(options: Ring, lead: [Change], stage: Stage, home: Place) -> Composition {
-  claim if succeeds { result.lead == lead and options.calls_for(result, stage) }
+  claim if succeeds {
+    result.lead == lead and options.calls_for(result, stage, home)
+  }
+
   claim if fails {
     Call.parse failed _
       or Composition.called failed _
-      or (options.calling is none and options.calls.size > 0)
+      or compositions.check_names failed _
+      or positions.parse failed _
+      or placing.compose failed _
+      or (options.calling is none and options.positions is none and options.calls.size > 0)
+      or (options.calling is not none and options.positions is not none)
   }
 
   var calls = List<Call>()
-  for (name, definition) in options.calls {
+  for done, (name, definition) in options.calls {
+    invariant calls.size == done and every at, call in calls {
+      call.is_defined_by(options.calls[at].0, options.calls[at].1, lead.size, stage)
+    }
+
     invariant every call in calls { options.defines(call, lead.size, stage) }
 
     calls.push(Call.parse(name, definition, lead.size, stage) catch e {
@@ -295,7 +329,8 @@ fn ring(text: Str, options: Ring) -> u8 {
     notation.parse(text) returns written
       and options.opens_with(first, written.fewest_bells())
       and notation.stands_for(text, asked.lead, first.stage())
-      and options.calls_for(asked, first.stage())
+      and followed_bell("--observe", options.observe, first.stage()) returns observed
+      and options.calls_for(asked, first.stage(), first.place_of(observed))
   }
 
   // It reads nothing itself.
