@@ -3,6 +3,8 @@ import ./changes { Change, Place }
 import ./compositions { Call, Composition }
 import ./leads
 import ./positions { Wanted }
+import ./rows { Bell, Row }
+import ./touches
 
 part proofs/placing
 
@@ -131,6 +133,32 @@ pub fn compose(lead: [Change], calls: [Call], wanted: [Wanted], home: Place) -> 
   proof waits(plan, calling, plain, ahead, run_out)
   calling.grow_by(run_out, none)
   Composition { lead, calling, needed_leads }
+}
+
+// The rows bear a plan out. In every part, the observation bell begins each lead where it was
+// expected to, so each call that's made leaves it in that call's position.
+pub proof fn rows_follow_plan(plan: Plan, composition: Composition, opening: Row, observed: Bell) {
+  require plan.is_followed_by(composition), composition.stage() == opening.stage()
+  require observed < opening.stage(), opening.place_of(observed) == plan.home
+  claim if touches.ring(opening, composition) returns rung {
+    every number in 0..rung.size {
+      if number * composition.lead.size < rung.size {
+        rung[number * composition.lead.size].place_of(observed)
+          == plan.after(number % composition.calling.size).place
+      }
+    }
+  }
+
+  if touches.ring(opening, composition) returns rung {
+    prove every number in 0..rung.size {
+      if number * composition.lead.size < rung.size {
+        rung[number * composition.lead.size].place_of(observed)
+          == plan.after(number % composition.calling.size).place
+      }
+    } by {
+      lead_begins_as_planned(plan, composition, rung, observed, number)
+    }
+  }
 }
 
 // Returns a bell's place after no plain leads, one, two and so on, given where one takes it from

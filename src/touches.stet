@@ -1,6 +1,9 @@
 // A touch is a piece of ringing that ends with the row that it opened with.
 import ./compositions { Composition }
-import ./rows { Row }
+import ./leads
+import ./rows { Bell, Row }
+
+part proofs/touches
 
 // Rings until the calling is done and the opening row returns. The result has that row at both
 // ends.

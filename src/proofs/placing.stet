@@ -116,3 +116,32 @@ proof fn repeats(plain: [Place], walk: [Place], earlier: Int, later: Int) {
 
   if later + 1 < walk.size { repeats(plain, walk, earlier + 1, later + 1) }
 }
+
+proof fn lead_begins_as_planned(
+  plan: Plan,
+  composition: Composition,
+  rung: [Row],
+  observed: Bell,
+  number: Int,
+) {
+  spec lead_size = composition.lead.size
+  spec part_size = composition.calling.size
+
+  require plan.is_followed_by(composition), touches.follows(rung, composition)
+  require observed < composition.stage(), 0 <= number, number * lead_size < rung.size
+  require rung[0].place_of(observed) == plan.home
+
+  claim rung[number * lead_size].place_of(observed) == plan.after(number % part_size).place
+
+  decreases number
+
+  if number > 0 {
+    in_part = (number - 1) % part_size
+    lead_begins_as_planned(plan, composition, rung, observed, number - 1)
+    touches.bell_is_traced(rung, composition, observed, number - 1, lead_size)
+    prove (number - 1) * lead_size + lead_size == number * lead_size
+    prove composition.calling[in_part] == plan.call_due(plan.after(in_part))
+    prove rung[number * lead_size].place_of(observed) == plan.after(in_part + 1).place
+    prove number % part_size == if in_part + 1 == part_size { 0 } else { in_part + 1 }
+  }
+}
