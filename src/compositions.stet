@@ -4,7 +4,8 @@ import ./changes { Change, Stage }
 import ./notation { NotationError }
 
 // A call's changes are rung in place of as many of the lead's, from the position `from`.
-pub data Call { name: Char, from: Size, changes: List<Change> } where changes.size > 0
+pub data Call { name: Char, from: Size, changes: List<Change> }
+  where name is 'a'..='o' | 'q'..='z', changes.size > 0
 
 // The calling has an item for each lead, which is none for a plain one. It starts again when it
 // runs out. A touch has to begin its first `needed_leads`, but may come round in any plain leads
@@ -163,7 +164,7 @@ fn parse_position(text: Str, lead_size: Size) -> Size {
   fail CallError.bad_position(lead_size)
 }
 
-spec fn lead_letters(letters: Str) -> [Char] {
+pub spec fn lead_letters(letters: Str) -> [Char] {
   letters.lower_ascii().chars.remaining().filter(letter => not letter.is_space())
 }
 
@@ -179,7 +180,7 @@ spec fn is_named(called: Call?, letter: Char) -> Bool {
   if letter == 'p' { called is none } else { called?.name == letter }
 }
 
-spec fn have_different_names(calls: [Call]) -> Bool {
+pub spec fn have_different_names(calls: [Call]) -> Bool {
   every later in 0..calls.size {
     every earlier in 0..later { calls[earlier].name != calls[later].name }
   }
@@ -197,6 +198,13 @@ pub fn check_names(calls: [Call]) {
   }
 }
 
+pub spec fn is_calling(letters: Str, calls: [Call]) -> Bool {
+  named = lead_letters(letters)
+  have_different_names(calls)
+    and named.size > 0
+    and every letter in named { letter == 'p' or calls.any(call => call.name == letter) }
+}
+
 // Reads a calling such as ppb, which has a letter for each lead.
 pub fn Composition.called(lead: [Change], calls: [Call], letters: Str) -> Composition {
   spec named = lead_letters(letters)
@@ -208,10 +216,7 @@ pub fn Composition.called(lead: [Change], calls: [Call], letters: Str) -> Compos
     }
   }
 
-  claim succeeds
-    == (have_different_names(calls)
-      and named.size > 0
-      and every letter in named { letter == 'p' or calls.any(call => call.name == letter) })
+  claim succeeds == is_calling(letters, calls)
 
   check_names(calls)
   var calling = List<Call?>()

@@ -352,6 +352,23 @@ fn ring(text: Str, options: Ring) -> u8 {
     is_followed(bell, options.path, rung[0].stage())
   }
 
+  // Courses are those of the touch that was rung, and of the observation bell.
+  claim before courses.print_courses(rung, asked, bell, _) {
+    last touches.ring(_, asked) returned all
+      and rung == all
+      and is_followed(bell, options.observe, rung[0].stage())
+  }
+
+  claim if succeeds and options.only is some(:calling) {
+    last courses.calling returned letters and io.printed() == letters.bytes + "\n"
+  }
+
+  claim before courses.calling(rung, asked, bell) {
+    last touches.ring(_, asked) returned all
+      and rung == all
+      and is_followed(bell, options.observe, rung[0].stage())
+  }
+
   claim if succeeds {
     last touches.ring returned rung and result == if truth.is_true(rung) { 0 } else { 1 }
   }
