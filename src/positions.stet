@@ -75,10 +75,14 @@ pub PositionsError is Shown {
 }
 
 // The calls from this index on are made `count` times over.
-data Group { from: Size, count: Size }
+data Group { from: Size, count: Count }
+type Count = Size where it >= 1
 
 // Reads positions such as B 3H 4(2M 2W sH), and returns their calls with the counts written out.
 pub fn parse(text: Str, calls: [Call]) -> List<Wanted> {
+  claim if succeeds { 1 <= result.size <= 10_000 }
+  claim terminates
+
   // This isn't recursive, since brackets may nest more deeply than the stack allows.
   var wanted = List<Wanted>(), open = List<Group>()
 
@@ -110,7 +114,7 @@ pub fn parse(text: Str, calls: [Call]) -> List<Wanted> {
 }
 
 // A count that's too large for a Size is still too large when it's clamped.
-fn parse_count(text: Str, word: Str) -> Size {
+fn parse_count(text: Str, word: Str) -> Count {
   if text.is_empty() { return 1 }
   if text.parse_size_clamped() is some(count) and count >= 1 { return count }
   fail PositionsError.malformed(word)
@@ -143,7 +147,13 @@ fn cut_position(written: Str) -> (Str, Position)? {
 
 // No group is empty and no count is 0, so calls that are too many here can never become fewer.
 fn write_out(edit wanted: List<Wanted>, group: Group) {
-  size = wanted.size - group.from
+  claim if succeeds {
+    wanted.size - group.from == group.count * (old wanted.size - group.from)
+  }
+
+  claim if succeeds { wanted.size <= max_calls }
+
+  size = Size(wanted.size - group.from)
   if size == 0 { fail PositionsError.empty_group }
   if group.count > (max_calls - group.from) / size { fail PositionsError.too_many_calls }
   for at in group.from..(group.from + (group.count - 1) * size) { wanted.push(wanted[at]) }
