@@ -190,8 +190,6 @@ pub fn check_names(calls: [Call]) {
   claim succeeds == have_different_names(calls)
 
   for at, call in calls {
-    invariant have_different_names(calls[..at])
-
     if calls[..at].any(earlier => earlier.name == call.name) {
       fail CallError.defined_twice(call.name)
     }
@@ -222,10 +220,6 @@ pub fn Composition.called(lead: [Change], calls: [Call], letters: Str) -> Compos
   var calling = List<Call?>()
   for letter in letters.lower_ascii().chars {
     invariant _rest.chars.remaining().filter(each => not each.is_space()) == named[calling.size..]
-    invariant every at, called in calling { is_named(called, named[at]) }
-    invariant every called in calling {
-      if called is some(call) { calls.has(call) }
-    }
 
     if letter == plain_lead {
       calling.push(none)

@@ -52,11 +52,7 @@ pub fn end_place(lead: [Change], called: Call?, start: Place) -> Place {
   claim result == lead_end(lead, called, start) and result < lead[0].moves.size
 
   var place = start
-  for at in 0..lead.size {
-    invariant place == place_after(lead, called, start, at) and place < lead[0].moves.size
-
-    place += change_at(lead, called, at).moves[place].step
-  }
+  for at in 0..lead.size { place += change_at(lead, called, at).moves[place].step }
 
   place
 }

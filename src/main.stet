@@ -136,8 +136,6 @@ fn compose(options: Ring, lead: [Change], stage: Stage, home: Place) -> Composit
       call.is_defined_by(options.calls[at].0, options.calls[at].1, lead.size, stage)
     }
 
-    invariant every call in calls { options.defines(call, lead.size, stage) }
-
     calls.push(Call.parse(name, definition, lead.size, stage) catch e {
       fail BadInput { message: "--call {name}: {e}" }
     })

@@ -169,11 +169,7 @@ fn places_ahead(plain: [Place], start: Place) -> List<Place> {
   claim every place in result { result.has(plain[place]) }
 
   var ahead: List<Place> = [start]
-  for done in 1..plain.size {
-    invariant ahead.size == done and ahead[0] == start and is_walk(plain, ahead)
-
-    ahead.push(plain[ahead[done - 1]])
-  }
+  for done in 1..plain.size { ahead.push(plain[ahead[done - 1]]) }
 
   proof walk_is_closed(plain, ahead)
   ahead

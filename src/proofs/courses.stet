@@ -13,8 +13,6 @@ proof fn letters_read_back(text: Str) {
   require is_lower_case(text)
   claim compositions.lead_letters(text) == without_spaces(text)
 
-  prove text.lower_ascii() == text
-
   decodes_to_bytes(text)
 }
 
@@ -37,9 +35,6 @@ proof fn letters_are_accepted(composition: Composition, calls: [Call], letters: 
   }
 
   claim compositions.is_calling(letters, calls)
-
-  prove named.size > 0
-  prove every letter in named { letter == 'p' or calls.any(call => call.name == letter) }
 }
 
 // `again` has the leads that a touch of this length began, and just the calls that it began.
@@ -77,18 +72,6 @@ proof fn has_calls_begun(
   claim is_written_out(again, composition, length)
 }
 
-proof fn same_change(composition: Composition, again: Composition, length: Int, done: Int) {
-  require is_written_out(again, composition, length), 0 <= done < length <= Size.max_items()
-  claim again.change(done) == composition.change(done)
-
-  (number, at) = (done / composition.lead.size, done % composition.lead.size)
-  prove number * composition.lead.size + at == done
-  prove number < again.calling.size
-  prove number % again.calling.size == number
-  touches.change_in_lead(composition, number, at)
-  touches.change_in_lead(again, number, at)
-}
-
 proof fn same_rows(
   composition: Composition,
   again: Composition,
@@ -101,10 +84,7 @@ proof fn same_rows(
   claim every at in 0..=end { other[at] == rung[at] }
   decreases end
 
-  if end > 0 {
-    same_rows(composition, again, rung, other, end - 1)
-    same_change(composition, again, rung.size - 1, end - 1)
-  }
+  if end > 0 { same_rows(composition, again, rung, other, end - 1) }
 }
 
 // The letters are done by the end of the touch, and no sooner than what they were written from.
@@ -112,14 +92,6 @@ proof fn done_in_time(composition: Composition, again: Composition, length: Int,
   require is_written_out(again, composition, length), composition.is_called_by(length)
   claim again.is_called_by(length)
   claim if again.is_called_by(sooner) { composition.is_called_by(sooner) }
-
-  prove every number in 0..composition.needed_leads {
-    number < again.calling.size and again.calling[number] == composition.calling[number]
-  } by {
-    prove number * composition.lead.size + (composition.calling[number]?.from else 0) < length
-    prove number < again.calling.size
-    prove number % composition.calling.size == number
-  }
 }
 
 spec fn is_touch(rung: [Row], composition: Composition) -> Bool {
@@ -139,5 +111,4 @@ proof fn same_touch(composition: Composition, again: Composition, rung: [Row], o
 
   same_rows(composition, again, rung, other, min(rung.size, other.size) - 1)
   done_in_time(composition, again, rung.size - 1, other.size - 1)
-  prove other.size == rung.size
 }

@@ -43,7 +43,6 @@ proof fn never_comes(plan: Plan, calling: [Call?], plain: [Place], ahead: [Place
     }
   }
 
-  prove plan.after(Leads { count: calling.size }.count).made == now.made
   prove every rung: Leads {
     if rung.count >= calling.size {
       plan.after(rung.count).made == now.made
@@ -52,11 +51,7 @@ proof fn never_comes(plan: Plan, calling: [Call?], plain: [Place], ahead: [Place
       plan.after(rung.count).made <= now.made
     }
   } by {
-    if rung.count >= calling.size {
-      stays_ahead(plan, calling.size, rung.count, plain, ahead)
-    } else {
-      calls_add_up(plan, rung.count, calling.size)
-    }
+    if rung.count >= calling.size { stays_ahead(plan, calling.size, rung.count, plain, ahead) }
   }
 }
 
@@ -76,14 +71,6 @@ proof fn stays_ahead(plan: Plan, from: Int, count: Int, plain: [Place], ahead: [
   if count > from { stays_ahead(plan, from, count - 1, plain, ahead) }
 }
 
-proof fn calls_add_up(plan: Plan, earlier: Int, later: Int) {
-  require earlier <= later
-  claim plan.after(earlier).made <= plan.after(later).made
-  decreases later - earlier
-
-  if earlier < later { calls_add_up(plan, earlier, later - 1) }
-}
-
 // A walk that's as long as there are places either has them all, or has begun to repeat itself.
 proof fn walk_is_closed(plain: [Place], walk: [Place]) {
   require walk.size == plain.size > 0, is_walk(plain, walk), every end in plain { end < plain.size }
@@ -96,25 +83,8 @@ proof fn walk_is_closed(plain: [Place], walk: [Place]) {
       every earlier in 0..later {
         if walk[earlier] == walk[later] { walk.has(plain[walk[walk.size - 1]]) }
       }
-    } by {
-      if walk[earlier] == walk[later] { repeats(plain, walk, earlier, later) }
     }
   }
-
-  prove walk.has(plain[walk[walk.size - 1]])
-  prove every at in 0..walk.size { walk.has(plain[walk[at]]) } by {
-    if at + 1 < walk.size { prove walk[at + 1] == plain[walk[at]] }
-  }
-}
-
-proof fn repeats(plain: [Place], walk: [Place], earlier: Int, later: Int) {
-  require is_walk(plain, walk), 0 <= earlier < later < walk.size, walk[earlier] == walk[later]
-  claim walk.has(plain[walk[walk.size - 1]])
-  decreases walk.size - later
-
-  prove walk[earlier + 1] == plain[walk[earlier]]
-
-  if later + 1 < walk.size { repeats(plain, walk, earlier + 1, later + 1) }
 }
 
 proof fn lead_begins_as_planned(
@@ -139,9 +109,6 @@ proof fn lead_begins_as_planned(
     in_part = (number - 1) % part_size
     lead_begins_as_planned(plan, composition, rung, observed, number - 1)
     touches.bell_is_traced(rung, composition, observed, number - 1, lead_size)
-    prove (number - 1) * lead_size + lead_size == number * lead_size
-    prove composition.calling[in_part] == plan.call_due(plan.after(in_part))
     prove rung[number * lead_size].place_of(observed) == plan.after(in_part + 1).place
-    prove number % part_size == if in_part + 1 == part_size { 0 } else { in_part + 1 }
   }
 }

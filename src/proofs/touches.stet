@@ -17,9 +17,6 @@ pub proof fn change_in_lead(composition: Composition, number: Int, at: Int) {
 
   claim composition.change(number * lead.size + at)
     == leads.change_rung(lead, composition.calling[number % composition.calling.size], at)
-
-  prove (number * lead.size + at) / lead.size == number
-  prove (number * lead.size + at) % lead.size == at
 }
 
 // Tracing one bell through a lead finds the place that it has in the rows.
