@@ -32,8 +32,12 @@ forward and then backward, and its last change only once. Bells and places are
 | `--start ROW` | Opens with this row, and not rounds. |
 | `-p`, `--path BELL` | Follows this bell, and not the highest numbered. |
 | `--only rows`, `path` or `truth` | Prints just the rows, the bell's places in each lead, or the repeats and the verdict. |
+| `--only calling` | Prints a letter for each lead that was begun, with a space between courses. `--calling` takes them. |
+| `--only courses` | Prints each course's last row, and the positions of the calls that began in it. |
 | `--call b=14` | Defines call `b`, which replaces as many changes as it has at the end of a lead. `b=14@3` replaces them from the third change. |
 | `--calling ppb` | Gives each lead a call's letter, or `p` for plain. Every lead and call of it is begun, and it repeats until the opening row returns. |
+| `--positions 'W sH'` | Gives the calls by their positions, in place of `--calling`. |
+| `--observe BELL` | Takes positions and course ends from this bell, and not the highest numbered. |
 
 An extent of Grandsire Doubles:
 
@@ -44,6 +48,30 @@ A file holds notation of any length, in UTF-8. That may be followed by either `-
 `--start ROW`, which counts as if it were on the command line, and so can't be given there too.
 Everything else in the file is notation, with `-` for `x` as usual. So `--` there is `xx`, and `-n`
 is `xN`. A line break or a tab counts as a space, and a byte-order mark at the start is ignored.
+
+## Calling by position
+
+    $ bells ring x38x14x1258x36x14x58x16x78,12 --call b=14 --positions 'B 3H 4(2M 2W 3H)' --only truth
+    True: 5,056 changes on 8 bells, and no row repeats.
+
+    $ bells ring x16x16x16,12 --call b=14 --positions 'W H' --only courses
+    145236  W H
+    123456  W H
+
+A position is the place that the observation bell ends the lead in, with the call made. On n bells:
+
+| `H` | `W` | `M` | `I` | `T` | `F` | `V` | `B` | `:6` |
+|-|-|-|-|-|-|-|-|-|
+| n | n−1 | n−2 | 2 | 3 | 4 | 5 | 2 if the lead's last change keeps second's still, or else 3 | 6, and so for any number |
+
+A call's letter goes before its position, and is `b` if it's left out. A count repeats a call or a
+group in brackets, so `2sH` is two of call `s` at Home. Groups nest, and either case will do. There
+can be 10,000 calls once the counts are written out.
+
+Each call goes in the next lead that brings it up. After the last, plain leads run to a course end,
+which is a lead end with the observation bell in the place that it opened in. Then the positions
+start again. The touch may come round at any time once its last call has begun. Positions are
+refused if plain leads would never bring up a call, or that course end.
 
 ## Compressing
 
@@ -77,8 +105,8 @@ NOTES.md.
      comma.
    - Each lead has the call that its letter names, at the lead end or where `@` puts it.
    - Each row follows from the one before by the lead's change or the call's.
-   - It stops at the first return of the opening row once every lead and call of the calling has
-     begun.
+   - It stops at the first return of the opening row once every lead and call of `--calling` has
+     begun, or the last call of `--positions`.
    - `--only rows` prints exactly its rows.
 5. The table and `--only truth` end with a line for each repeat, and then the verdict. Each repeat
    is listed once, in order, against its row's first ringing. The verdict begins with True just if
@@ -96,12 +124,23 @@ NOTES.md.
      option. It can't be added just if it's on the command line too, or `--bells` isn't a number
      from 1 to 33.
    - `ring` reads no file and no standard input unless it has `--file` and no notation argument.
+8. The calls that are read from `--positions` are all made, in order, and no others are. Each goes
+   in the first lead that would leave the observation bell in its position, and the part ends at the
+   first course end after the last. In every part, the rows have that bell where the search expected
+   it at each lead end.
+9. The search ends, and it refuses positions only if no number of plain leads would bring up a call,
+   or the course end after the last. It blames the right one. Reading positions ends too, and never
+   gives more than 10,000 calls.
+10. `--only calling` prints a letter for each lead that was begun, which is `p` unless a call began
+    in it. With the same calls defined, `--calling` accepts those letters and rings the same rows.
 
-The readers of notation, calls, callings, rows, `--start` and `--path` are each proved to accept all
-that's valid, and nothing else. `ring` refuses a request only if one of them has, if rule 3
-refuses its places or rule 7 its file's option, if there's a `--call` with no `--calling`, if it has
-both a notation argument and `--file` or neither, or if its file can't be read or isn't UTF-8. The
-bell that's chosen for the path is the one that `--path` names, or else the highest numbered.
+The readers of notation, calls, callings, rows, `--start`, `--path` and `--observe` are each proved
+to accept all that's valid, and nothing else. `ring` refuses a request only if one of them has, or
+the reader of positions; if rule 3 refuses its places, rule 7 its file's option or rule 9 its
+positions; if a call is defined twice; if it has both `--calling` and `--positions`, or a `--call`
+with neither; if it has both a notation argument and `--file` or neither; or if its file can't be
+read or isn't UTF-8. The bell that's chosen for the path is the one that `--path` names, and the
+observation bell the one that `--observe` names, or else each is the highest numbered.
 
 The proofs start from what Stet's libraries make of the command line, and from the bytes that they
 read from a file or standard input. These are only tested, by well-known methods, and against a
@@ -111,6 +150,10 @@ separate model that tries every option on 1 to 33 bells (src/model.tests):
   isn't the file's last two words is refused;
 - that the command as a whole accepts a valid request, and doesn't panic;
 - that ringing comes to an end;
+- which calls a `--positions` text stands for, and which texts are refused (src/positions.tests has
+  a model of its own);
+- the place that each position stands for, which the claims take from the code;
+- the lines of `--only courses`, and the spaces in `--only calling`;
 - the order of the bells' symbols, which the claims take from the code;
 - the table's own lines, the path as it's printed, and the counts in the verdict;
 - the wording of each note and refusal, and exit code 2 for a bad command line;
@@ -118,8 +161,8 @@ separate model that tries every option on 1 to 33 bells (src/model.tests):
   one.
 
 Checked on every run, where only a bug could fail the check and cause a panic: that the opening row,
-the lead and the calls have the same number of bells, and any index or sum that isn't proved to be
-in range.
+the lead and the calls have the same number of bells, that there are positions to place and each has
+a defined call, and any index or sum that isn't proved to be in range.
 
 ## Limits
 
