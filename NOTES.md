@@ -1,5 +1,10 @@
 # Notes
 
+## Open question
+Should `--calling` know the standard bob and single? They were asked for only in `--positions`. But
+`--only calling` prints their letters, and rule 10 says that `--calling` rings those. So it knows
+them too, in the same methods, and `x16x16x16,12 --calling ppb` needs no `--call`.
+
 ## Rules that must always hold
 1. Every row has each bell exactly once.
 2. No bell moves more than one place from one row to the next.
@@ -17,13 +22,18 @@
 9. Positions are refused as unreachable only if they are, and the search always ends.
 10. The letters from `--only calling`, if they fit in an argument, ring the same rows through
     `--calling`.
+11. A call that I define is always the one that's rung.
+12. A command that rings a touch without the standard calls prints the same with them, and has the
+    same exit code.
 
 ## Other rules
 - The opening row is row 0. A repeat is reported against the first time that its row was rung.
 - A touch may come round partway through a lead.
 - A touch has no greatest length.
 - `x` on an odd number of bells leaves the last bell still, so on five bells it's `5`.
-- No call is built in. Each has to be defined by `--call`.
+- The only calls that are built in are the standard bob and single. Whether a method has them goes
+  by the bells that are rung and the last change of the lead as it's given, so a lead that's
+  written from another starting point may gain or lose them.
 - A calling that runs out starts again, as in a touch of several parts.
 - A `--calling` is done once its last lead has begun, and so has that lead's call, if it has one.
   `--positions` are done once their last call has begun in the first part, so a later part may be
