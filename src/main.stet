@@ -12,6 +12,7 @@ import ./positions
 import ./recovery
 import ./report
 import ./rows { Bell, Row }
+import ./standard_calls
 import ./touches
 import ./truth
 
@@ -80,11 +81,13 @@ fn opening_row(options: Ring, fewest_bells: Stage) -> Row {
   row
 }
 
-spec fn Ring.defines(self, call: Call, lead_size: Int, stage: Int) -> Bool {
-  any given in @calls { call.is_defined_by(given.0, given.1, lead_size, stage) }
+// The calls are those of --call, in order, and then the standard ones that those leave.
+spec fn Ring.knows(self, calls: [Call], lead: [Change], stage: Int) -> Bool {
+  standard_calls.follow_own(calls, @calls.size, lead)
+    and every at, given in @calls { calls[at].is_defined_by(given.0, given.1, lead.size, stage) }
 }
 
-// The calls are those of --call, in order, and the calling is the one that --positions asks for.
+// The calling is the one that --positions asks for.
 spec fn Ring.places_calls(
   self,
   text: Str,
@@ -93,25 +96,24 @@ spec fn Ring.places_calls(
   home: Int,
 ) -> Bool {
   any calls: List<Call> {
-    calls.size == @calls.size
-      and (every at, call in calls {
-        call.is_defined_by(@calls[at].0, @calls[at].1, composition.lead.size, stage)
-      })
+    @knows(calls, composition.lead, stage)
       and positions.parse(text, calls) returns wanted
       and placing.Plan { lead: composition.lead, calls, wanted, home }.is_followed_by(composition)
   }
 }
 
-// Each lead has the call that --calling names for it, as --call defines it, or else the one that
-// --positions puts there, for an observation bell that opens in the place `home`.
+// Each lead has the known call that --calling names for it, or else the one that --positions puts
+// there, for an observation bell that opens in the place `home`.
 spec fn Ring.calls_for(self, composition: Composition, stage: Int, home: Int) -> Bool {
   if @positions is some(text) {
     return @calling is none and @places_calls(text, composition, stage, home)
   }
 
   letters = @calling else return @calls.is_empty() and composition.is_plain_course()
-  composition.follows(letters) and every called in composition.calling {
-    if called is some(call) { @defines(call, composition.lead.size, stage) }
+  composition.follows(letters) and any calls: List<Call> {
+    @knows(calls, composition.lead, stage) and every called in composition.calling {
+      if called is some(call) { calls.has(call) }
+    }
   }
 }
 
@@ -130,17 +132,19 @@ fn compose(options: Ring, lead: [Change], stage: Stage, home: Place) -> Composit
       or (options.calling is not none and options.positions is not none)
   }
 
-  var calls = List<Call>()
+  var own = List<Call>()
   for done, (name, definition) in options.calls {
-    invariant calls.size == done and every at, call in calls {
+    invariant own.size == done and every at, call in own {
       call.is_defined_by(options.calls[at].0, options.calls[at].1, lead.size, stage)
     }
 
-    calls.push(Call.parse(name, definition, lead.size, stage) catch e {
+    own.push(Call.parse(name, definition, lead.size, stage) catch e {
       fail BadInput { message: "--call {name}: {e}" }
     })
   }
 
+  // --calling has the standard calls too, so that it can ring what --only calling prints.
+  calls = standard_calls.added_to(own, lead)
   match (options.calling, options.positions) {
     (some(letters), none) => Composition.called(lead, calls, letters) catch e {
       fail BadInput { message: "--calling: {e}" }
@@ -154,7 +158,7 @@ fn compose(options: Ring, lead: [Change], stage: Stage, home: Place) -> Composit
     (some(_), some(_)) => fail BadInput {
       message: "ring takes --calling or --positions, but not both",
     }
-    (none, none) if calls.is_empty() => Composition.plain_course(lead)
+    (none, none) if own.is_empty() => Composition.plain_course(lead)
     (none, none) => fail BadInput {
       message: "--call needs --calling or --positions, to say which leads have the call",
     }

@@ -141,8 +141,10 @@ test "ring says what's wrong with a call" with scenarios {
       == refuses("--call needs --calling or --positions, to say which leads have the call")
     expect run_command("ring x16 --call b=18 --calling b")
       == refuses("--call b: there's no place 8 on 6 bells")
-    expect run_command("ring x16 --calling pb")
+    expect run_command("ring x14 --calling pb")
       == refuses("--calling: 'b' is neither p, for a plain lead, nor a call that --call defines")
+    expect run_command("ring x16 --calling pbx")
+      == refuses("--calling: 'x' is neither p, for a plain lead, nor a call that --call defines")
     expect run_command("ring x16 --call p=14 --calling p")
       == refuses("--call p: a call's name is one letter, other than p")
     expect run_command("ring x16 --call b=14@3 --calling b")
@@ -241,6 +243,71 @@ test "ring says what's wrong with its positions" with scenarios {
   with_tool(() => {
     expect run_command("ring {plain_bob} --positions {options}")
       == refuses("--positions: {message}")
+  })
+}
+
+const bristol = "x58x14.58x58.36.14x14.58x14x18,18"
+
+test "positions may use the standard bob and single" with scenarios {
+  with_tool(() => {
+    expect run_command("ring x16x16x16,12 --positions '3(W H W) sH' --only truth")
+      == CommandResult { stdout: "True: 720 changes on 6 bells, and no row repeats.\n" }
+    expect run_command("ring 7.1.7.1.7.1.7,2 --positions 'W sH' --only courses")
+      == CommandResult { stdout: "1463527  W sH\n1326547  W sH\n1642537  W sH\n1234567  W sH\n" }
+    expect run_command("ring {bristol} --positions '2H sH' --only courses") == CommandResult {
+      stdout: "14235678  H\n13425678  H\n13245678  sH\n14325678  H\n12435678  H\n12345678  sH\n",
+    }
+
+    expect run_command("ring x1x1x1,2 --bells 6 --positions 4H --only courses")
+      == CommandResult { exit_code: 1, stdout: "142356  H\n134256  H\n123456  H\n".repeat(2) }
+  })
+}
+
+test "a method has the standard calls however it's spelled or given" with scenarios {
+  method = each("-16-16-16-16-16-12", "x6x6x6,2", "x1x1x1,2 --start 123456", "--file bob.txt")
+  with_tool(() => {
+    write_file("bob.txt", "x1x1x1,2\n--bells 6\n")
+    expect run_command("ring {method} --positions 'W sH'")
+      == run_command("ring {plain_bob} --positions 'W sH'")
+  })
+}
+
+test "a call that's defined takes the place of one standard call" with scenarios {
+  with_tool(() => {
+    expect run_command("ring x18x18x18x18,12 --call s=1256 --positions 'H sH' --only courses")
+      == CommandResult {
+        stdout: "14235678  H\n14236578  sH\n13426578  H\n13425678  sH\n12345678  H\n",
+      }
+
+    expect run_command("ring x16x16x16,12 --call B=1234 --positions 'H sH' --only rows")
+      == run_command("ring {plain_bob} --positions 2sH --only rows")
+    expect run_command("ring x16x16x16,12 --call b=14 --call b=14 --positions H")
+      == refuses("--positions: call 'b' is defined twice")
+  })
+}
+
+test "a call that's neither standard nor defined is refused" with scenarios {
+  (arguments, written, name) = each(
+    ("3,1.7.1.7.1.7.1 --positions 3H", "H", "b"),
+    ("3.1.7.3.1.3,1 --positions sH", "sH", "s"),
+    ("5.1.5.1.5,125 --call b=145 --positions 'H sH'", "sH", "s"),
+    ("x38x14x1258x36x14x58x16x78,12 --positions 'W xH'", "xH", "x"),
+    // It's the plain lead that counts, and not one with a call.
+    ("3,1.7.1.7.1.7.1 --call b=127 --positions sH", "sH", "s"),
+  )
+  with_tool(() => {
+    expect run_command("ring {arguments}")
+      == refuses("--positions: '{written}' needs call '{name}', which --call doesn't define")
+  })
+}
+
+test "the letters of standard calls ring the same rows through --calling" with scenarios {
+  method = each("x16x16x16,12", "7.1.7.1.7.1.7,2", bristol, "x18x18x18x18,12 --call s=1256")
+  with_tool(() => {
+    letters = run_command("ring {method} --positions 'H sH' --only calling").stdout.trim()
+    expect letters.contains("b") and letters.contains("s")
+    expect run_command("ring {method} --calling '{letters}'")
+      == run_command("ring {method} --positions 'H sH'")
   })
 }
 

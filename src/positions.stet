@@ -48,7 +48,7 @@ pub fn write(name: Char, place: Place, last_change: Change) -> Text {
 const max_calls = 10_000
 const digits = ascii_set("0123456789")
 
-// A call that's wanted at a position. `call` is its index among the calls that are defined.
+// A call that's wanted at a position. `call` is its index among the calls that are known.
 pub data Wanted { call: Size, position: Position, written: Str }
 
 pub type PositionsError =

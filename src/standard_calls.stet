@@ -4,6 +4,46 @@ import ./compositions { Call }
 
 const fewest_bells = 6
 
+spec fn keeps_just(change: Change, places: [Int]) -> Bool {
+  every place, move in change.moves { (move is :stay) == places.has(place) }
+}
+
+// The method has the standard calls. Places are counted from 0.
+spec fn suit(lead: [Change]) -> Bool {
+  last = lead.last() else return false
+  stage = last.moves.size
+  stage >= 6
+    and if stage % 2 == 0 {
+      keeps_just(last, [0, 1]) or keeps_just(last, [0, stage - 1])
+    } else {
+      keeps_just(last, [0, 1, stage - 1])
+    }
+}
+
+// The call is b=14 or s=1234, in place of the last change of a lead that they suit.
+spec fn is_standard(call: Call, lead: [Change]) -> Bool {
+  suit(lead) and call.from == lead.size - 1 and call.changes is [change] and match call.name {
+    'b' => change.is_named_by([0, 3], lead[lead.size - 1].moves.size)
+    's' => change.is_named_by([0, 1, 2, 3], lead[lead.size - 1].moves.size)
+    else => false
+  }
+}
+
+// The first `own` calls are the ringer's. The rest are the method's standard calls, apart from any
+// whose letter is taken.
+pub spec fn follow_own(calls: [Call], own: Int, lead: [Change]) -> Bool {
+  0 <= own <= calls.size
+    and (every at in own..calls.size {
+      is_standard(calls[at], lead)
+        and every earlier in 0..at { calls[earlier].name != calls[at].name }
+    })
+    and if suit(lead) {
+      calls.any(call => call.name == 'b') and calls.any(call => call.name == 's')
+    } else {
+      true
+    }
+}
+
 // Returns the ringer's own calls, and then each of the method's standard calls whose letter is
 // still free.
 pub fn added_to(own: [Call], lead: [Change]) -> List<Call> {
