@@ -84,7 +84,7 @@ fn Draw.fit(self, bells: Bells, only_possible: Bool) -> Request {
     request.calls.push(Call { letter: "sbx"[at..at + 1], changes, position })
   }
 
-  calls = request.calls
+  calls = request.known_calls()
   request.calling = @calling.map(pick => copy calls.get(pick % (calls.size + 1)))
   request.path = @path.map(pick => pick % stage + 1)
   request.observe = @observe.map(pick => pick % stage + 1)
@@ -145,7 +145,7 @@ fn Request.options(self, spelling: Spelling) -> Text {
     if call.position is some(position) { options.add("@{position}") }
   }
 
-  if @calling.size > 1 or (@calling.size == 1 and @calls.size > 0) {
+  if @calling.size > 1 or (@calling.size == 1 and @known_calls().size > 0) {
     letters = @calling.map(call => "{call?.letter else "p"}")
     gap = if spelling is :spaced { " " } else { "" }
     options.add(" --calling '{spelling.cased(letters.join(gap))}'")
@@ -211,6 +211,23 @@ fn fewest_bells(lead: Changes) -> Int {
 }
 
 fn Request.opening(self) -> List<Int> { @start else rounds(@bells else fewest_bells(@lead())) }
+
+fn Request.has_standard_calls(self) -> Bool {
+  (n, lead) = (@opening().size, @lead())
+  after = next_row(rounds(n), lead[lead.size - 1]) else return false
+  still = rounds(n).filter(place => after[place - 1] == place)
+  n >= 6 and if n % 2 == 0 { still == [1, 2] or still == [1, n] } else { still == [1, 2, n] }
+}
+
+// The calls that are defined, and the standard ones that they don't take the place of.
+fn Request.known_calls(self) -> List<Call> {
+  if not @has_standard_calls() { return @calls }
+  standard: List<Call> = [
+    Call { letter: "b", changes: [[1, 4]], position: none },
+    Call { letter: "s", changes: [[1, 2, 3, 4]], position: none },
+  ]
+  @calls + standard.filter(call => @calls.all(own => own.letter != call.letter))
+}
 
 // A row, and the call, if any, that began with the change that made it. With a call, it has the
 // position that the call was made at.
@@ -509,12 +526,13 @@ type DrawnPositions = List<DrawnPosition> where 1 <= it.size <= 5
 // Most positions never come up, so most of these are found by ringing some leads and looking.
 fn Request.by_positions(self, drawn: [DrawnPosition]) -> Request {
   var request = Request { ..self, calling: [] }, row = @opening()
-  if @calls.is_empty() {
+  if @known_calls().is_empty() {
     request.calls.push(Call { letter: "b", changes: [[1]], position: none })
   }
 
+  calls = request.known_calls()
   for picks in drawn {
-    call = request.calls[picks.call % request.calls.size]
+    call = calls[picks.call % calls.size]
     for _ in 0..(picks.plain_leads % 8) { row = @ring_lead(row, none)[@lead().size] }
     rows = @ring_lead(row, call)
     names: List<Text> = if picks.name < 90 {
@@ -544,12 +562,41 @@ test "evenly drawn positions match the model on each number of bells" with scena
   set_time_limit(120s)
   bells = each(1..=33)
   var rng = random.new(u64(100 * bells + each(0..if bells <= 8 { 25 } else { 3 })))
-  drawn = List.filled_by(1 + rng.below(5), _ => {
+  drawn = even_positions(edit rng)
+  check_positions(even_draw(edit rng), drawn, bells)
+}
+
+fn even_positions(edit rng: random.Rng) -> List<DrawnPosition> {
+  List.filled_by(1 + rng.below(5), _ => {
     picks = even_picks(edit rng, 3, 3)
     DrawnPosition { call: picks[0], plain_leads: picks[1], name: picks[2] }
   })
+}
 
-  check_positions(even_draw(edit rng), drawn, bells)
+// Drawn leads seldom end as the standard calls need, so these end in those ways and in some near
+// misses. One call may be defined, for the bob, the single or neither.
+test "standard calls match the model on each number of bells" with scenarios {
+  set_time_limit(120s)
+  (bells, lead_end) = (each(4..=33), each(0..5))
+  var rng = random.new(u64(100 * bells + lead_end))
+  var request = Draw { ..even_draw(edit rng), gives_bells: true }.fit(bells, only_possible: true)
+  lead_ends: Changes = [[2], [1, 2], [1], [bells], [1, 4]]
+  request.sections = [request.lead() + [lead_ends[lead_end]]]
+  letter = "bsx"[(bells + lead_end) % 3..].first_bytes(1)
+  request.calls = request.calls.first_items(1).map(call => Call { ..call, letter })
+
+  scenarios.run(main.main, autostart: false, () => {
+    check_touch(request.by_positions(even_positions(edit rng)), :terse)
+    for name in ["b", "s"] {
+      if request.known_calls().any(call => call.letter == name) { continue }
+      uncalled = Request { ..request, calling: [] }.arguments(:terse)
+      for option in ["--positions {name}H", "--calling {name}"] {
+        refusal = run_command("ring {option} {uncalled}")
+        expect refusal.exit_code == 2 and refusal.stdout == ""
+        expect refusal.stderr.contains("'{name}'") and refusal.stderr.contains("--call ")
+      }
+    }
+  })
 }
 
 const gaps: List<Text> = [" ", "\t", "\n", "\r\n", "\r", " \n\n\t", "\u{c}", "\u{85}", "\u{2028}"]

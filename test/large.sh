@@ -104,6 +104,12 @@ test "$(grep -c '  H$' courses)" = 10002
 test "$(tail -n 1 courses)" = '12345678  H'
 expect_refusal '10,000 calls' ring $bob_major --positions '100(100H) H'
 
+# The standard bob rings the same courses.
+code=0
+"$PROGRAM" ring x18x18x18x18,12 --positions '100(100H)' --only courses > standard || code=$?
+test "$code" = 1
+cmp courses standard
+
 # The 158 letters of a peal of Cambridge ring the same rows as its positions.
 cambridge='x38x14x1258x36x14x58x16x78,12 --call b=14'
 letters=$("$PROGRAM" ring $cambridge --positions 'B 3H 4(2M 2W 3H)' --only calling)
