@@ -99,9 +99,15 @@ pub fn compose(lead: [Change], calls: [Call], wanted: [Wanted], home: Place) -> 
     any rung: Leads { plan.after(rung.count).made == wanted.size }
   }
 
-  // A lead can be long, so each kind is only traced once.
+  // A lead can be long, so each kind is only traced once, and a call only if it's wanted.
   plain = leads.end_places(lead, none)
-  called = calls.map(call => leads.end_places(lead, call))
+  called = List.filled_by(calls.size, at => {
+    if wanted.any(next => next.call == at) {
+      leads.end_places(lead, calls[at])
+    } else {
+      List<Place>()
+    }
+  })
 
   var calling = List<Call?>(), place = home
   for made, next in wanted {
