@@ -122,6 +122,21 @@ fn compose(options: Ring, lead: [Change], stage: Stage, home: Place) -> Composit
     result.lead == lead and options.calls_for(result, stage, home)
   }
 
+  // Both readers are given all of the known calls, so neither refuses a standard one.
+  claim before Composition.called(_, offered, _) { options.knows(offered, lead, stage) }
+  claim before positions.parse(_, offered) { options.knows(offered, lead, stage) }
+
+  // Wherever a letter that --call defines is rung, it's rung as it was defined.
+  claim if succeeds {
+    every called in result.calling {
+      every given in options.calls {
+        if called is some(call) and given.0.lower_ascii().chars.remaining() == [call.name] {
+          call.is_defined_by(given.0, given.1, lead.size, stage)
+        }
+      }
+    }
+  }
+
   claim if fails {
     Call.parse failed _
       or Composition.called failed _

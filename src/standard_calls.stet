@@ -48,29 +48,37 @@ pub spec fn follow_own(calls: [Call], own: Int, lead: [Change]) -> Bool {
 // still free.
 pub fn added_to(own: [Call], lead: [Change]) -> List<Call> {
   require lead.size > 0
+  claim follow_own(result, own.size, lead) and result[..own.size] == own
+
+  // A standard call never counts as a second definition.
+  claim compositions.have_different_names(result) == compositions.have_different_names(own)
 
   var calls = copy own
-  for standard in calls_of(lead) {
-    if not own.any(call => call.name == standard.name) { calls.push(standard) }
-  }
-
+  (bob, single) = bob_and_single(lead) else return calls
+  if not own.any(call => call.name == bob.name) { calls.push(bob) }
+  if not own.any(call => call.name == single.name) { calls.push(single) }
   calls
 }
 
-fn calls_of(lead: [Change]) -> List<Call> {
+fn bob_and_single(lead: [Change]) -> (Call, Call)? {
   require lead.size > 0
+  claim (result is not none) == suit(lead)
+  claim if result is some((bob, single)) {
+    bob.name == 'b' and is_standard(bob, lead) and single.name == 's' and is_standard(single, lead)
+  }
 
   from = lead.size - 1
   stage = lead[from].moves.size
-  if not is_usual_lead_end(lead[from]) { return [] }
-  [
-    Call { name: 'b', from, changes: [change_making([0, 3], stage)] },
-    Call { name: 's', from, changes: [change_making([0, 1, 2, 3], stage)] },
-  ]
+  if not is_usual_lead_end(lead[from]) { return none }
+  bob = Call { name: 'b', from, changes: [change_making([0, 3], stage)] }
+  single = Call { name: 's', from, changes: [change_making([0, 1, 2, 3], stage)] }
+  (bob, single)
 }
 
 // On an odd number of bells, 12 has the last place supplied.
 fn is_usual_lead_end(last: Change) -> Bool {
+  claim result == suit([last])
+
   stage = last.moves.size
   stage >= fewest_bells
     and (last == change_making([0, 1], stage)
@@ -79,6 +87,9 @@ fn is_usual_lead_end(last: Change) -> Bool {
 
 fn change_making(places: [Place], stage: Stage) -> Change {
   proved require changes.is_rising(places), places.all(place => place < stage)
+  proved require changes.can_pair(places)
+  claim result.is_named_by(places, stage)
+  claim never panics
 
   Change.from_places(places, stage) catch _ { panic("the bells between these places can pair") }
 }
