@@ -51,10 +51,10 @@ is `xN`. A line break or a tab counts as a space, and a byte-order mark at the s
 
 ## Calling by position
 
-    $ bells ring x38x14x1258x36x14x58x16x78,12 --call b=14 --positions 'B 3H 4(2M 2W 3H)' --only truth
+    $ bells ring x38x14x1258x36x14x58x16x78,12 --positions 'B 3H 4(2M 2W 3H)' --only truth
     True: 5,056 changes on 8 bells, and no row repeats.
 
-    $ bells ring x16x16x16,12 --call b=14 --positions 'W H' --only courses
+    $ bells ring x16x16x16,12 --positions 'W H' --only courses
     145236  W H
     123456  W H
 
@@ -72,6 +72,27 @@ Each call goes in the next lead that brings it up. After the last, plain leads r
 which is a lead end with the observation bell in the place that it opened in. Then the positions
 start again. The touch may come round at any time once its last call has begun. Positions are
 refused if plain leads would never bring up a call, or that course end.
+
+## The standard bob and single
+
+    $ bells ring x16x16x16,12 --positions '3(W H W) sH' --only truth
+    True: 720 changes on 6 bells, and no row repeats.
+
+In many methods, `--positions` and `--calling` can use two calls that you haven't defined. The bob,
+`b`, is `14`, and the single, `s`, is `1234`. Each replaces the lead's last change, with outside
+places supplied as usual, so the bob on seven bells is `147`.
+
+A method has them if it's rung on six or more bells, and the last change of its plain lead, with
+outside places supplied, keeps just these places still:
+- on an even number of bells, the first and second, or the first and last;
+- on an odd number, the first, second and last.
+
+So Plain Bob Triples, Cambridge Major and Bristol Major have them. Grandsire Triples, Stedman
+Triples and all Doubles don't, and there every call needs a `--call`. Your own `--call` for `b` or
+`s` takes the place of that one standard call, and leaves the other.
+
+This is a rule of thumb. A few methods that pass it, such as Double Norwich Court Bob Major, are
+usually rung with other calls, which you have to define.
 
 ## Compressing
 
@@ -133,6 +154,10 @@ NOTES.md.
    gives more than 10,000 calls.
 10. `--only calling` prints a letter for each lead that was begun, which is `p` unless a call began
     in it. With the same calls defined, `--calling` accepts those letters and rings the same rows.
+11. The calls that `--positions` and `--calling` can use are yours, the standard ones whose letters
+    you've left free, and no others. A method has the standard ones just if it passes the rule above,
+    and they have the changes given there. They never count as a second definition. Wherever a
+    letter that you've defined is rung, it's rung as you defined it.
 
 The readers of notation, calls, callings, rows, `--start`, `--path` and `--observe` are each proved
 to accept all that's valid, and nothing else. `ring` refuses a request only if one of them has, or
@@ -152,6 +177,7 @@ separate model that tries every option on 1 to 33 bells (src/model.tests):
 - that ringing comes to an end;
 - which calls a `--positions` text stands for, and which texts are refused (src/positions.tests has
   a model of its own);
+- that the standard calls change nothing for a command that doesn't use them (rule 12);
 - the place that each position stands for, which the claims take from the code;
 - the lines of `--only courses`, and the spaces in `--only calling`;
 - the order of the bells' symbols, which the claims take from the code;
