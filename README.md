@@ -111,7 +111,7 @@ The exit code is 0 for a true touch or recovered notation, 1 for a false touch, 
 
 ## What's proved, and what's tested
 
-These are proved for every input, of a run that finishes. The numbers are those of the rules in
+These are proved for any input, as long as the run finishes. The numbers are those of the rules in
 NOTES.md.
 
 1. Every row has each bell exactly once.
@@ -132,55 +132,61 @@ NOTES.md.
 5. The table and `--only truth` end with a line for each repeat, and then the verdict. Each repeat
    is listed once, in order, against its row's first ringing. The verdict begins with True just if
    no row repeats before the final return. Once a touch is rung, the exit code is 0 if it's true and
-   1 if it's false, unless output is lost. It's 3 just if writing to standard output failed.
-6. What `compress` prints, with its `--bells` or `--start`, stands for a touch that rings the given
-   rows again, and `ring --file` reads it as that touch, however long it is. `compress` writes one
-   note just if the notation is too long for an argument, and another just if the touch would stop
-   short, and it finds the line where it would. No shorter lead makes the rows in a whole number of
-   leads. Well-formed rows are refused only if there are fewer than two, they differ in size, or a
-   bell moves more than one place.
+   1 if it's false, or else 3 just if it couldn't be written to standard output.
+6. What `compress` prints rings the given rows again through `ring --file`, however long it is.
+   - If the opening row returns before your last row, `ring` stops there, and `compress` writes a
+     note that names the line. If your rows don't come round, `ring` goes on past them. Either way,
+     its verdict is on what it rang, and not on your rows.
+   - The only other note comes just if the notation is too long for an argument.
+   - No shorter lead makes the rows in a whole number of leads.
+   - Well-formed rows are refused only if there are fewer than two, they differ in size, or a bell
+     moves more than one place.
 7. A file's notation and option are rung by the same code as the command line's.
    - Nothing in the file is left out but a byte-order mark, and spaces after the notation.
    - A final `--bells` or `--start` is found whatever spaces are around it, and changes no other
-     option. It can't be added just if it's on the command line too, or `--bells` isn't a number
-     from 1 to 33.
+     option. It's then treated as on the command line, and is refused if it's given there too, or
+     if `--bells` isn't a number from 1 to 33. `-n` doesn't count: in a file it's notation.
    - `ring` reads no file and no standard input unless it has `--file` and no notation argument.
 8. The calls that are read from `--positions` are all made, in order, and no others are. Each goes
    in the first lead that would leave the observation bell in its position, and the part ends at the
-   first course end after the last. In every part, the rows have that bell where the search expected
-   it at each lead end.
-9. The search ends, and it refuses positions only if no number of plain leads would bring up a call,
-   or the course end after the last. It blames the right one. Reading positions ends too, and never
-   gives more than 10,000 calls.
+   first course end after the last call. Later parts are called the same way, until the touch comes
+   round.
+9. The search for each call's lead always ends. It refuses positions only if no number of plain
+   leads would bring up a call, or the course end after the last, and it says which. Reading
+   positions ends too, and never gives more than 10,000 calls.
 10. `--only calling` prints a letter for each lead that was begun, which is `p` unless a call began
-    in it. With the same calls defined, `--calling` accepts those letters and rings the same rows.
+    in it. With the same calls defined, `--calling` accepts those letters and rings the same rows,
+    if they fit in an argument (see Limits).
 11. The calls that `--positions` and `--calling` can use are yours, the standard ones whose letters
-    you've left free, and no others. A method has the standard ones just if it passes the rule above,
-    and they have the changes given there. They never count as a second definition. Wherever a
-    letter that you've defined is rung, it's rung as you defined it.
+    you've left free, and no others. A method has the standard ones just if it passes the rule
+    above, and they have the changes given there. They never count as a second definition. Wherever
+    a letter that you've defined is rung, it's rung as you defined it.
 
-The readers of notation, calls, callings, rows, `--start`, `--path` and `--observe` are each proved
-to accept all that's valid, and nothing else. `ring` refuses a request only if one of them has, or
-the reader of positions; if rule 3 refuses its places, rule 7 its file's option or rule 9 its
-positions; if a call is defined twice; if it has both `--calling` and `--positions`, or a `--call`
-with neither; if it has both a notation argument and `--file` or neither; or if its file can't be
-read or isn't UTF-8. The bell that's chosen for the path is the one that `--path` names, and the
-observation bell the one that `--observe` names, or else each is the highest numbered.
+Notation, calls, callings, rows, `--start`, `--path` and `--observe` are each proved to be accepted
+if they're valid, and refused if they aren't. The path's bell is the one that `--path` names, and
+the observation bell the one that `--observe` names, or else each is the highest numbered. Beyond
+those, it's proved that `ring` refuses a request only if:
+- its positions can't be read;
+- rule 3 refuses its places, rule 7 its file's option, or rule 9 its positions;
+- a call is defined twice;
+- it has both `--calling` and `--positions`, or a `--call` with neither;
+- it has both a notation argument and `--file`, or neither;
+- its file can't be read, or isn't UTF-8.
 
 The proofs start from what Stet's libraries make of the command line, and from the bytes that they
-read from a file or standard input. These are only tested, by well-known methods, and against a
-separate model that tries every option on 1 to 33 bells (src/model.tests):
+read from a file or standard input. These are only tested, on well-known ringing methods and against
+a separate model that tries every option on 1 to 33 bells (src/model.tests):
 - reading the command line, a file or standard input, and so the pipe from `compress` to `ring`;
-- that a file's `--bells` takes the same numbers as the command line's, and that an option which
-  isn't the file's last two words is refused;
+- that a file's `--bells` takes the same numbers as the command line's, and that a `--bells` or
+  `--start` anywhere but at the file's end is refused;
 - that the command as a whole accepts a valid request, and doesn't panic;
 - that ringing comes to an end;
-- which calls a `--positions` text stands for, and which texts are refused (src/positions.tests has
-  a model of its own);
+- that the calls read from `--positions` have the letters, counts and positions that you wrote, and
+  which texts are refused (src/positions.tests has a model of its own);
 - that the standard calls change nothing for a command that doesn't use them (rule 12);
-- the place that each position stands for, which the claims take from the code;
+- the place that each position, such as `H` or `B`, stands for;
 - the lines of `--only courses`, and the spaces in `--only calling`;
-- the order of the bells' symbols, which the claims take from the code;
+- the order of the bells' symbols;
 - the table's own lines, the path as it's printed, and the counts in the verdict;
 - the wording of each note and refusal, and exit code 2 for a bad command line;
 - that recovered notation gets a comma whenever one would shorten it, and an option only if it needs
@@ -198,4 +204,5 @@ memory runs out, the command exits with 102, unless the system kills it first.
 
 Linux limits an argument to 128 KB. That's enough for any extent of seven bells, but one of eight
 can need more. `compress` prints longer notation in full, with a note on standard error to give it
-to `ring` with `--file`, and exits with 0.
+to `ring` with `--file`, and exits with 0. `--only calling` can print more than 128 KB too, with no
+note, and `--calling` can't take its letters from a file.
