@@ -311,6 +311,20 @@ test "the letters of standard calls ring the same rows through --calling" with s
   })
 }
 
+test "a cover isn't the observation bell, and isn't counted for Home" with scenarios {
+  with_tool(() => {
+    expect run_command("ring 5.1.5.1.5,125 -n 6 --call b=145 --positions 3H --only truth")
+      == CommandResult { stdout: "True: 120 changes on 6 bells, and no row repeats.\n" }
+  })
+}
+
+test "a cover doesn't give a method the standard calls" with scenarios {
+  with_tool(() => {
+    expect run_command("ring 3,1.7.1.7.1.7.1 -n 8 --calling ppb")
+      == refuses("--calling: 'b' is neither p, for a plain lead, nor a call that --call defines")
+  })
+}
+
 test "a touch can't have both a calling and positions" with scenarios {
   with_tool(() => {
     expect run_command("ring {plain_bob} --positions H --calling b")
