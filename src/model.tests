@@ -212,9 +212,22 @@ fn fewest_bells(lead: Changes) -> Int {
 
 fn Request.opening(self) -> List<Int> { @start else rounds(@bells else fewest_bells(@lead())) }
 
+// How many bells aren't covers.
+fn Request.working(self) -> Int {
+  plain = rounds(@opening().size)
+  rows = @lead().filter_map(named => next_row(plain, named))
+  plain.filter(place => rows.any(row => row[place - 1] != place)).max() else plain.size
+}
+
+// Names all the places that a change on the first `working` bells keeps still, and then the rest.
+fn covered(named: [Int], working: Int, bells: Int) -> List<Int> {
+  after = next_row(rounds(working), named) else panic("it's possible")
+  rounds(bells).filter(place => place > working or after[place - 1] == place)
+}
+
 fn Request.has_standard_calls(self) -> Bool {
-  (n, lead) = (@opening().size, @lead())
-  after = next_row(rounds(n), lead[lead.size - 1]) else return false
+  (n, lead) = (@working(), @lead())
+  after = next_row(rounds(@opening().size), lead[lead.size - 1]) else return false
   still = rounds(n).filter(place => after[place - 1] == place)
   n >= 6 and if n % 2 == 0 { still == [1, 2] or still == [1, n] } else { still == [1, 2, n] }
 }
@@ -222,9 +235,10 @@ fn Request.has_standard_calls(self) -> Bool {
 // The calls that are defined, and the standard ones that they don't take the place of.
 fn Request.known_calls(self) -> List<Call> {
   if not @has_standard_calls() { return @calls }
+  (n, bells) = (@working(), @opening().size)
   standard: List<Call> = [
-    Call { letter: "b", changes: [[1, 4]], position: none },
-    Call { letter: "s", changes: [[1, 2, 3, 4]], position: none },
+    Call { letter: "b", changes: [covered([1, 4], n, bells)], position: none },
+    Call { letter: "s", changes: [covered([1, 2, 3, 4], n, bells)], position: none },
   ]
   @calls + standard.filter(call => @calls.all(own => own.letter != call.letter))
 }
@@ -255,7 +269,7 @@ fn Request.ring_lead(self, from: [Int], called: Call?) -> List<List<Int>> {
 // Every way to write where the observation bell is at the end of these rows, the usual one first.
 fn Request.positions_after(self, rows: [List<Int>]) -> List<Text> {
   (before, end) = (rows[rows.size - 2], rows[rows.size - 1])
-  (n, place) = (end.size, @observed_place(end))
+  (n, place) = (@working(), @observed_place(end))
   places = [n, n - 1, if n > 1 and before[1] == end[1] { 2 } else { 3 }, 2, 3, 4, n - 2, 5]
   var positions = List<Text>()
   for at, named in places {
@@ -365,7 +379,8 @@ fn model_path(touch: [Rung], lead_size: Int, bell: Int) -> Text {
 }
 
 fn Request.observed_place(self, row: [Int]) -> Int {
-  (row.find(@observe else row.size) else panic("each row has each bell")) + 1
+  bell = @observe else @opening()[..@working()].max() else panic("some bell isn't a cover")
+  (row.find(bell) else panic("each row has each bell")) + 1
 }
 
 fn Request.is_course_end(self, row: [Int]) -> Bool {
@@ -575,15 +590,20 @@ fn even_positions(edit rng: random.Rng) -> List<DrawnPosition> {
 
 // Drawn leads seldom end as the standard calls need, so these end in those ways and in some near
 // misses. One call may be defined, for the bob, the single or neither.
-test "standard calls match the model on each number of bells" with scenarios {
-  set_time_limit(120s)
-  (bells, lead_end) = (each(4..=33), each(0..5))
-  var rng = random.new(u64(100 * bells + lead_end))
+fn with_lead_end(bells: Bells, lead_end: Int, edit rng: random.Rng) -> Request {
   var request = Draw { ..even_draw(edit rng), gives_bells: true }.fit(bells, only_possible: true)
   lead_ends: Changes = [[2], [1, 2], [1], [bells], [1, 4]]
   request.sections = [request.lead() + [lead_ends[lead_end]]]
   letter = "bsx"[(bells + lead_end) % 3..].first_bytes(1)
   request.calls = request.calls.first_items(1).map(call => Call { ..call, letter })
+  request
+}
+
+test "standard calls match the model on each number of bells" with scenarios {
+  set_time_limit(120s)
+  (bells, lead_end) = (each(4..=33), each(0..5))
+  var rng = random.new(u64(100 * bells + lead_end))
+  request = with_lead_end(bells, lead_end, edit rng)
 
   scenarios.run(main.main, autostart: false, () => {
     check_touch(request.by_positions(even_positions(edit rng)), :terse)
@@ -596,6 +616,72 @@ test "standard calls match the model on each number of bells" with scenarios {
         expect refusal.stderr.contains("'{name}'") and refusal.stderr.contains("--call ")
       }
     }
+  })
+}
+
+fn Call.covered(self, working: Int, bells: Int) -> Call {
+  Call { ..self, changes: @changes.map(named => covered(named, working, bells)) }
+}
+
+// The same request on more bells, which stay behind the others in every change and call.
+fn Request.covered(self, bells: Int) -> Request {
+  n = @opening().size
+  Request {
+    ..self,
+    sections: @sections.map(section => section.map(named => covered(named, n, bells))),
+    calls: @calls.map(call => call.covered(n, bells)),
+    calling: @calling.map(called => called?.covered(n, bells)),
+    positions: @positions.map(placed => Placed { ..placed, call: placed.call.covered(n, bells) }),
+    start: @start.map(row => row + rounds(bells)[n..]),
+    bells,
+  }
+}
+
+// This compares the command with itself, so it holds whatever the model takes a cover to be.
+fn check_covers(request: Request, bells: Int) {
+  (bare, with_covers) = (request.arguments(:terse), request.covered(bells).arguments(:terse))
+  expect run_command("ring --only calling {with_covers}")
+    == run_command("ring --only calling {bare}")
+
+  n = request.opening().size
+  covers = spell(rounds(bells)[n..])
+  courses = run_command("ring --only courses {bare}").stdout
+  expect run_command("ring --only courses {with_covers}").stdout
+    == courses.lines().map(line => "{line[..n]}{covers}{line[n..]}\n").join("")
+}
+
+test "covers never change which calls are rung, or where" with scenarios {
+  set_time_limit(120s)
+  (working, lead_end, covers) = (each(4, 5, 6, 7, 8, 9, 12, 31), each(0..5), each(1, 2))
+  var rng = random.new(u64(100 * working + 10 * lead_end + covers))
+  request = with_lead_end(working, lead_end, edit rng)
+  by_positions = request.by_positions(even_positions(edit rng))
+
+  scenarios.run(main.main, autostart: false, () => {
+    check_covers(by_positions, working + covers)
+    check_touch(by_positions.covered(working + covers), :terse)
+
+    // A call that's refused without the covers is refused with them.
+    for letter in ["b", "s"] {
+      call = Call { letter, changes: [], position: none }
+      check_covers(Request { ..request, calling: [none, call] }, working + covers)
+    }
+  })
+}
+
+test "covers never change the calls of a drawn touch" (
+  draw: Draw,
+  drawn: DrawnPositions,
+  working: FewBells,
+  covers: FewBells,
+) with scenarios {
+  request = draw.fit(working, only_possible: true)
+  plain = rounds(request.opening().size)
+
+  // If nothing moves, the bells that are added aren't covers.
+  if request.lead().all(named => next_row(plain, named) == plain) { return }
+  scenarios.run(main.main, autostart: false, () => {
+    check_covers(request.by_positions(drawn), plain.size + covers)
   })
 }
 
