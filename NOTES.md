@@ -25,6 +25,7 @@ them too, in the same methods, and `x16x16x16,12 --calling ppb` needs no `--call
 11. A call that I define is always the one that's rung.
 12. A command that rings a touch without the standard calls prints the same with them, and has the
     same exit code.
+13. Adding a cover that no call moves never changes which calls are rung, or in which leads.
 
 ## Other rules
 - The opening row is row 0. A repeat is reported against the first time that its row was rung.
@@ -32,8 +33,8 @@ them too, in the same methods, and `x16x16x16,12 --calling ppb` needs no `--call
 - A touch has no greatest length.
 - `x` on an odd number of bells leaves the last bell still, so on five bells it's `5`.
 - The only calls that are built in are the standard bob and single. Whether a method has them goes
-  by the bells that are rung and the last change of the lead as it's given, so a lead that's
-  written from another starting point may gain or lose them.
+  by the working bells and the last change of the lead as it's given, so a lead that's written from
+  another starting point may gain or lose them.
 - A calling that runs out starts again, as in a touch of several parts.
 - A `--calling` is done once its last lead has begun, and so has that lead's call, if it has one.
   `--positions` are done once their last call has begun in the first part, so a later part may be
@@ -57,7 +58,9 @@ them too, in the same methods, and `x16x16x16,12 --calling ppb` needs no `--call
 - A count or a numbered place is decimal digits, and may begin with zeros. Groups nest to any depth.
 - A position that the bells don't have, such as `:0`, or `V` on four, is one that never comes up.
   The refusal names the call as it was written, without its count.
-- `H`, `W` and `M` are counted from the back, even if the observation bell opens somewhere else.
+- `H`, `W` and `M` are counted from the last working place, even if the observation bell opens
+  somewhere else, or is a cover.
+- A cover is still a cover if a call of mine moves it.
 - Positions with no course end after their last call are refused even if the touch would come round
   partway through a lead.
 - `--observe` has to name a bell even if nothing uses it.

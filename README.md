@@ -37,7 +37,7 @@ forward and then backward, and its last change only once. Bells and places are
 | `--call b=14` | Defines call `b`, which replaces as many changes as it has at the end of a lead. `b=14@3` replaces them from the third change. |
 | `--calling ppb` | Gives each lead a call's letter, or `p` for plain. Every lead and call of it is begun, and it repeats until the opening row returns. |
 | `--positions 'W sH'` | Gives the calls by their positions, in place of `--calling`. |
-| `--observe BELL` | Takes positions and course ends from this bell, and not the highest numbered. |
+| `--observe BELL` | Takes positions and course ends from this bell, and not the highest numbered working bell. |
 
 An extent of Grandsire Doubles:
 
@@ -58,7 +58,8 @@ is `xN`. A line break or a tab counts as a space, and a byte-order mark at the s
     145236  W H
     123456  W H
 
-A position is the place that the observation bell ends the lead in, with the call made. On n bells:
+A position is the place that the observation bell ends the lead in, with the call made. On n working
+bells, which are all but any covers:
 
 | `H` | `W` | `M` | `I` | `T` | `F` | `V` | `B` | `:6` |
 |-|-|-|-|-|-|-|-|-|
@@ -82,9 +83,9 @@ In many methods, `--positions` and `--calling` can use two calls that you haven'
 `b`, is `14`, and the single, `s`, is `1234`. Each replaces the lead's last change, with outside
 places supplied as usual, so the bob on seven bells is `147`.
 
-A method has them if it's rung on six or more bells, and the last change of its plain lead, with
-outside places supplied, keeps just these places still:
-- on an even number of bells, the first and second, or the first and last;
+A method has them if it has six or more working bells, and the last change of its plain lead, with
+outside places supplied, keeps just these of their places still:
+- on an even number of working bells, the first and second, or the first and last;
 - on an odd number, the first, second and last.
 
 So Plain Bob Triples, Cambridge Major and Bristol Major have them. Grandsire Triples, Stedman
@@ -93,6 +94,19 @@ Triples and all Doubles don't, and there every call needs a `--call`. Your own `
 
 This is a rule of thumb. A few methods that pass it, such as Double Norwich Court Bob Major, are
 usually rung with other calls, which you have to define.
+
+## Cover bells
+
+    $ bells ring 5.1.5.1.5,125 -n 6 --call b=145 --positions 3H --only truth
+    True: 120 changes on 6 bells, and no row repeats.
+
+The covers are the bells that open behind the last place that any change of the plain lead moves.
+If nothing moves, there are none. The others are the working bells, and only they count for the
+default observation bell, for `H`, `W` and `M`, and for the standard calls. Those calls keep the
+covers still, so the bob of Plain Bob Triples on eight is `1478`.
+
+Notation, `--call`, `--path`, `--observe` and the verdict's count take in every bell. So on eight,
+your own `--call b=14` moves the cover, and `b=147` doesn't.
 
 ## Compressing
 
@@ -164,8 +178,8 @@ NOTES.md.
 
 Notation, calls, callings, rows, `--start`, `--path` and `--observe` are each proved to be accepted
 if they're valid, and refused if they aren't. The path's bell is the one that `--path` names, and
-the observation bell the one that `--observe` names, or else each is the highest numbered. Beyond
-those, it's proved that `ring` refuses a request only if:
+the observation bell the one that `--observe` names. Otherwise they're the highest numbered bell and
+the highest numbered working bell. Beyond those, it's proved that `ring` refuses a request only if:
 - its positions can't be read;
 - rule 3 refuses its places, rule 7 its file's option, or rule 9 its positions;
 - a call is defined twice;

@@ -5,6 +5,7 @@ import system
 import ./changes { Change, Place, Stage }
 import ./compositions { Call, Composition }
 import ./courses
+import ./covers
 import ./notation
 import ./notation_file
 import ./placing
@@ -29,7 +30,7 @@ data Ring {
   calls: List<(Text, Text)>,  // define a call for the lead end, as b=14, or for change 3, as b=14@3
   calling: Text?,             // a letter for each lead, with p for plain, as ppb. It repeats
   positions: Text?,           // where each call leaves the observation bell, as '3(W H W) sH'
-  observe: Text?,             // the observation bell, if not the highest numbered
+  observe: Text?,             // the observation bell, if not the highest numbered working bell
   path: Text?,                // the bell to follow, if not the highest numbered
   only: Part?,                // print just one part
 }
@@ -95,10 +96,13 @@ spec fn Ring.places_calls(
   stage: Int,
   home: Int,
 ) -> Bool {
+  working = covers.count_working(composition.lead)
   any calls: List<Call> {
     @knows(calls, composition.lead, stage)
       and positions.parse(text, calls) returns wanted
-      and placing.Plan { lead: composition.lead, calls, wanted, home }.is_followed_by(composition)
+      and placing.Plan { lead: composition.lead, calls, wanted, working, home }.is_followed_by(
+        composition
+      )
   }
 }
 
@@ -166,7 +170,7 @@ fn compose(options: Ring, lead: [Change], stage: Stage, home: Place) -> Composit
     }
     (none, some(text)) => {
       compositions.check_names(calls)
-      placing.compose(lead, calls, positions.parse(text, calls), home)
+      placing.compose(lead, calls, positions.parse(text, calls), covers.count_working(lead), home)
     } catch e {
       fail BadInput { message: "--positions: {e}" }
     }
@@ -203,6 +207,25 @@ fn followed_bell(option: Str, name: Text?, stage: Stage) -> Bell {
   fail BadInput {
     message: "{option}: there's no bell '{given}' on {stage.with_noun("bell", "bells")}",
   }
+}
+
+spec fn is_observed(bell: Int, name: Text?, opening: Row, lead: [Change]) -> Bool {
+  if name is none { return covers.is_highest_working(bell, opening, lead) }
+  is_followed(bell, name, opening.stage())
+}
+
+fn observed_bell(name: Text?, opening: Row, lead: [Change]) -> Bell {
+  claim if succeeds {
+    result < opening.stage() and is_observed(result, name, opening, lead)
+  }
+
+  claim if fails {
+    name is not none
+      and every bell in 0..opening.stage() { not is_observed(bell, name, opening, lead) }
+  }
+
+  if name is none { return covers.highest_working_bell(opening, lead) }
+  followed_bell("--observe", name, opening.stage())
 }
 
 // Reads all of a file or standard input, apart from a byte-order mark.
@@ -346,7 +369,7 @@ fn ring(text: Str, options: Ring) -> u8 {
     notation.parse(text) returns written
       and options.opens_with(first, written.fewest_bells())
       and notation.stands_for(text, asked.lead, first.stage())
-      and followed_bell("--observe", options.observe, first.stage()) returns observed
+      and observed_bell(options.observe, first, asked.lead) returns observed
       and options.calls_for(asked, first.stage(), first.place_of(observed))
   }
 
@@ -359,6 +382,7 @@ fn ring(text: Str, options: Ring) -> u8 {
     notation.parse failed _
       or opening_row failed _
       or notation.Notation.expand failed _
+      or observed_bell failed _
       or compose failed _
       or followed_bell failed _
   }
@@ -373,7 +397,7 @@ fn ring(text: Str, options: Ring) -> u8 {
   claim before courses.print_courses(rung, asked, bell, _) {
     last touches.ring(_, asked) returned all
       and rung == all
-      and is_followed(bell, options.observe, rung[0].stage())
+      and is_observed(bell, options.observe, rung[0], asked.lead)
   }
 
   claim if succeeds and options.only is some(:calling) {
@@ -383,7 +407,7 @@ fn ring(text: Str, options: Ring) -> u8 {
   claim before courses.calling(rung, asked, bell) {
     last touches.ring(_, asked) returned all
       and rung == all
-      and is_followed(bell, options.observe, rung[0].stage())
+      and is_observed(bell, options.observe, rung[0], asked.lead)
   }
 
   claim if succeeds {
@@ -413,7 +437,7 @@ fn ring(text: Str, options: Ring) -> u8 {
   method = notation.parse(text) catch e { fail BadInput { message: "notation: {e}" } }
   opening = opening_row(options, method.fewest_bells())
   lead = method.expand(opening.stage()) catch e { fail BadInput { message: "notation: {e}" } }
-  observed = followed_bell("--observe", options.observe, opening.stage())
+  observed = observed_bell(options.observe, opening, lead)
   composition = compose(options, lead, opening.stage(), opening.place_of(observed))
   bell = followed_bell("--path", options.path, opening.stage())
 

@@ -325,6 +325,19 @@ test "a cover doesn't give a method the standard calls" with scenarios {
   })
 }
 
+test "a cover can still be followed, observed, or moved by a call that's defined" with scenarios {
+  doubles = "5.1.5.1.5,125 -n 6"
+  with_tool(() => {
+    expect run_command("ring {doubles} --only path").stdout == "6 6 6 6 6 6 6 6 6 6 6\n".repeat(4)
+    expect run_command("ring {doubles} --observe 6 --only calling").stdout == "p p p p\n"
+    expect run_command(
+      "ring {doubles} --call b=145 --observe 6 --positions :6 --only courses"
+    ).stdout.starts_with("123546  :6\n")
+    expect run_command("ring {doubles} --call b=14 --calling b --only rows").stdout.lines()[10]
+      == "123564"
+  })
+}
+
 test "a touch can't have both a calling and positions" with scenarios {
   with_tool(() => {
     expect run_command("ring {plain_bob} --positions H --calling b")

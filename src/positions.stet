@@ -1,6 +1,6 @@
 // Calling positions, such as H or :6, which say where a call leaves the observation bell.
 import unicode
-import ./changes { Change, Place }
+import ./changes { Change, Place, Stage }
 import ./compositions { Call }
 
 // A place is named by the first of these that fits it.
@@ -22,12 +22,11 @@ const bob: Char = 'b'
 
 // Returns the place, counted from 1, at the end of a lead with this last change. There may be no
 // such place.
-pub fn Position.number(self, last_change: Change) -> Int {
-  stage = last_change.moves.size
+pub fn Position.number(self, working: Stage, last_change: Change) -> Int {
   match self {
-    :named(:home) => stage
-    :named(:wrong) => stage - 1
-    :named(:middle) => stage - 2
+    :named(:home) => working
+    :named(:wrong) => working - 1
+    :named(:middle) => working - 2
     :named(:run_in) => 2
     :named(:thirds) => 3
     :named(:fourths) => 4
@@ -38,10 +37,11 @@ pub fn Position.number(self, last_change: Change) -> Int {
 }
 
 // Writes a call that leaves the observation bell in this place, after this last change.
-pub fn write(name: Char, place: Place, last_change: Change) -> Text {
+pub fn write(name: Char, place: Place, working: Stage, last_change: Change) -> Text {
   prefix = if name == bob { "" } else { "{name}" }
-  named = Named.all.first_where(each => Position.named(each).number(last_change) == place + 1)
-    else return "{prefix}:{place + 1}"
+  named = Named.all.first_where(
+    each => Position.named(each).number(working, last_change) == place + 1
+  ) else return "{prefix}:{place + 1}"
   "{prefix}{named.letter}"
 }
 

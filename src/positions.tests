@@ -3,7 +3,7 @@ import ./notation
 // Names each place in turn, for a call in a lead with this last change.
 fn names(call: Char, last_change: Str, stage: changes.Stage) -> Text {
   change = notation.parse(last_change).expand(stage)[0]
-  List.filled_by(stage, place => write(call, Place(place), change)).join(" ")
+  List.filled_by(stage, place => write(call, Place(place), stage, change)).join(" ")
 }
 
 test "a place has the first name that fits it" {

@@ -1,30 +1,44 @@
 // The usual bob and single, which a method may have without their being defined.
 import ./changes { Change, Place, Stage }
 import ./compositions { Call }
+import ./covers
+import ./leads
 
 const fewest_bells = 6
 
-spec fn keeps_just(change: Change, places: [Int]) -> Bool {
-  every place, move in change.moves { (move is :stay) == places.has(place) }
+// Of the first n places, the change keeps just these still.
+spec fn keeps_just(change: Change, places: [Int], n: Int) -> Bool {
+  every place, move in change.moves { place >= n or (move is :stay) == places.has(place) }
 }
 
-// The method has the standard calls. Places are counted from 0.
-spec fn suit(lead: [Change]) -> Bool {
-  last = lead.last() else return false
-  stage = last.moves.size
-  stage >= 6
-    and if stage % 2 == 0 {
-      keeps_just(last, [0, 1]) or keeps_just(last, [0, stage - 1])
+// A lead that ends with this change, on n working bells, has the standard calls. Places are counted
+// from 0.
+spec fn is_usual(last: Change, n: Int) -> Bool {
+  n >= 6
+    and if n % 2 == 0 {
+      keeps_just(last, [0, 1], n) or keeps_just(last, [0, n - 1], n)
     } else {
-      keeps_just(last, [0, 1, stage - 1])
+      keeps_just(last, [0, 1, n - 1], n)
     }
+}
+
+// The method has the standard calls.
+spec fn suit(lead: [Change]) -> Bool {
+  lead.last() is some(last) and is_usual(last, covers.working(lead))
+}
+
+// The n working bells make these places, with outside ones supplied, and the covers stay still.
+spec fn makes(change: Change, places: [Place], n: Int, stage: Int) -> Bool {
+  change.moves.size == stage and every place, move in change.moves {
+    (move is :stay) == (place >= n or changes.stays(place, places, n))
+  }
 }
 
 // The call is b=14 or s=1234, in place of the last change of a lead that they suit.
 spec fn is_standard(call: Call, lead: [Change]) -> Bool {
   suit(lead) and call.from == lead.size - 1 and call.changes is [change] and match call.name {
-    'b' => change.is_named_by([0, 3], lead[lead.size - 1].moves.size)
-    's' => change.is_named_by([0, 1, 2, 3], lead[lead.size - 1].moves.size)
+    'b' => makes(change, [0, 3], covers.working(lead), lead[0].moves.size)
+    's' => makes(change, [0, 1, 2, 3], covers.working(lead), lead[0].moves.size)
     else => false
   }
 }
@@ -47,7 +61,7 @@ pub spec fn follow_own(calls: [Call], own: Int, lead: [Change]) -> Bool {
 // Returns the ringer's own calls, and then each of the method's standard calls whose letter is
 // still free.
 pub fn added_to(own: [Call], lead: [Change]) -> List<Call> {
-  require lead.size > 0
+  require leads.can_ring(lead, none)
   claim follow_own(result, own.size, lead) and result[..own.size] == own
 
   // A standard call never counts as a second definition.
@@ -61,35 +75,53 @@ pub fn added_to(own: [Call], lead: [Change]) -> List<Call> {
 }
 
 fn bob_and_single(lead: [Change]) -> (Call, Call)? {
-  require lead.size > 0
+  require leads.can_ring(lead, none)
   claim (result is not none) == suit(lead)
   claim if result is some((bob, single)) {
     bob.name == 'b' and is_standard(bob, lead) and single.name == 's' and is_standard(single, lead)
   }
 
   from = lead.size - 1
-  stage = lead[from].moves.size
-  if not is_usual_lead_end(lead[from]) { return none }
-  bob = Call { name: 'b', from, changes: [change_making([0, 3], stage)] }
-  single = Call { name: 's', from, changes: [change_making([0, 1, 2, 3], stage)] }
+  (working, stage) = (covers.count_working(lead), lead[from].moves.size)
+  if not is_usual_lead_end(lead[from], working) { return none }
+  bob = Call { name: 'b', from, changes: [change_making([0, 3], working, stage)] }
+  single = Call { name: 's', from, changes: [change_making([0, 1, 2, 3], working, stage)] }
   (bob, single)
 }
 
-// On an odd number of bells, 12 has the last place supplied.
-fn is_usual_lead_end(last: Change) -> Bool {
-  claim result == suit([last])
+// On an odd number of working bells, 12 has the last place supplied.
+fn is_usual_lead_end(last: Change, working: Stage) -> Bool {
+  proved require working <= last.moves.size
+  proved require every place in working..last.moves.size { last.moves[place] is :stay }
+  claim result == is_usual(last, working)
 
-  stage = last.moves.size
-  stage >= fewest_bells
-    and (last == change_making([0, 1], stage)
-      or (stage % 2 == 0 and last == change_making([0, Place(stage - 1)], stage)))
+  working >= fewest_bells
+    and (is_making(last, [0, 1], working)
+      or (working % 2 == 0 and is_making(last, [0, Place(working - 1)], working)))
 }
 
-fn change_making(places: [Place], stage: Stage) -> Change {
-  proved require changes.is_rising(places), places.all(place => place < stage)
-  proved require changes.can_pair(places)
-  claim result.is_named_by(places, stage)
+fn is_making(change: Change, places: [Place], working: Stage) -> Bool {
+  proved require changes.is_rising(places), places.all(place => place < working)
+  proved require changes.can_pair(places), working <= change.moves.size
+  claim result == makes(change, places, working, change.moves.size)
+
+  wanted = change_making(places, working, change.moves.size)
+  proof if makes(change, places, working, change.moves.size) {
+    changes.same_moves_before(change, wanted, change.moves.size)
+  }
+
+  change == wanted
+}
+
+fn change_making(places: [Place], working: Stage, stage: Stage) -> Change {
+  proved require changes.is_rising(places), places.all(place => place < working)
+  proved require changes.can_pair(places), working <= stage
+  claim makes(result, places, working, stage)
   claim never panics
 
-  Change.from_places(places, stage) catch _ { panic("the bells between these places can pair") }
+  change = Change.from_places(places, working) catch _ {
+    panic("the bells between these places can pair")
+  }
+
+  covers.added_to(change, stage)
 }

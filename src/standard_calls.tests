@@ -16,6 +16,14 @@ test "the standard calls replace the last change, with outside places supplied" 
   expect known("2", 33) == "b=14Z@1 s=1234Z@1"
 }
 
+test "the standard calls go by the working bells, and keep the covers still" {
+  expect known("7.1.7.1.7.1.7,127", 8) == "b=1478@14 s=123478@14"
+  expect known("x16x16x16,12", 7) == "b=147@12 s=12347@12"
+  expect known("78.1678", 8) == "b=1478@2 s=123478@2"
+  expect known("3,1.7.1.7.1.7.1", 8) == ""
+  expect known("5.1.5.1.5,125", 6) == ""
+}
+
 test "Grandsire, Stedman, Doubles and Minimus have no standard calls" {
   expect known(each("3,1.7.1.7.1.7.1", "3.1.7.3.1.3,1"), 7) == ""
   expect known(each("5.1.5.1.5,125", "3,1.5.1.5.1"), 5) == ""
@@ -25,9 +33,10 @@ test "Grandsire, Stedman, Doubles and Minimus have no standard calls" {
 test "the last change has to keep just the usual places still" {
   stage = each(6..=9)
   usual: List<Text> = if stage % 2 == 0 { ["12", "1{stage}"] } else { ["12{stage}"] }
+  first = if stage % 2 == 0 { "12" } else { "1" }  // This moves the last bell, so it isn't a cover.
   for bits in 0..(1 << stage) {
     places = List.filled_by(stage, at => if ((bits >> at) & 1) == 1 { "{at + 1}" } else { "" })
-    lead = notation.parse("12.{places.join("")}{if bits == 0 { "x" } else { "" }}")
+    lead = notation.parse("{first}.{places.join("")}{if bits == 0 { "x" } else { "" }}")
         .expand(stage) catch _ {
       continue
     }

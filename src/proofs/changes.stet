@@ -8,7 +8,7 @@ pub proof fn places_decide_change(a: Change, b: Change, named: [Place], stage: I
   same_moves_before(a, b, stage)
 }
 
-proof fn same_moves_before(a: Change, b: Change, end: Int) {
+pub proof fn same_moves_before(a: Change, b: Change, end: Int) {
   require a.moves.size == b.moves.size, 0 <= end <= a.moves.size
   require every place, move in a.moves { (move is :stay) == (b.moves[place] is :stay) }
   claim every place in 0..end { a.moves[place] == b.moves[place] }
