@@ -263,6 +263,13 @@ test "positions may use the standard bob and single" with scenarios {
   })
 }
 
+test "a bob at Wrong in Plain Bob Triples is the one that it is in Major" with scenarios {
+  with_tool(() => {
+    expect run_command("ring 7.1.7.1.7.1.7,127 --positions W --only courses")
+      == CommandResult { stdout: "1524367  W\n1354267  W\n1234567  W\n" }
+  })
+}
+
 test "a method has the standard calls however it's spelled or given" with scenarios {
   method = each("-16-16-16-16-16-12", "x6x6x6,2", "x1x1x1,2 --start 123456", "--file bob.txt")
   with_tool(() => {
