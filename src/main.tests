@@ -270,6 +270,26 @@ test "a bob at Wrong in Plain Bob Triples is the one that it is in Major" with s
   })
 }
 
+fn plain_bob_on(bells: Int) -> Text {
+  last = changes.symbols[bells - 1..bells]
+  if bells % 2 == 0 {
+    "x1{last}".repeat(bells / 2) + ",12"
+  } else {
+    "{last}.1.".repeat(bells / 2) + "{last},12{last}"
+  }
+}
+
+// This goes by what a ringer knows the positions for, and not by their places.
+test "in Plain Bob, a position gives the same course end on any number of bells" with scenarios {
+  (working, covers) = (each(7..=32), each(0, 1))
+  (position, front) = each(("H", "142356"), ("W", "152436"), ("M", "143652"))
+  options = "-n {working + covers} --positions {position} --only courses"
+  with_tool(() => {
+    expect run_command("ring {plain_bob_on(working)} {options}").stdout.lines().first()
+      == "{front}{changes.symbols[6..working + covers]}  {position}"
+  })
+}
+
 test "a method has the standard calls however it's spelled or given" with scenarios {
   method = each("-16-16-16-16-16-12", "x6x6x6,2", "x1x1x1,2 --start 123456", "--file bob.txt")
   with_tool(() => {

@@ -270,7 +270,13 @@ fn Request.ring_lead(self, from: [Int], called: Call?) -> List<List<Int>> {
 fn Request.positions_after(self, rows: [List<Int>]) -> List<Text> {
   (before, end) = (rows[rows.size - 2], rows[rows.size - 1])
   (n, place) = (@working(), @observed_place(end))
-  places = [n, n - 1, if n > 1 and before[1] == end[1] { 2 } else { 3 }, 2, 3, 4, n - 2, 5]
+  (wrong, middle) = if n % 2 == 1 and @has_standard_calls() {
+    (n - 2, n - 1)
+  } else {
+    (n - 1, n - 2)
+  }
+
+  places = [n, wrong, if n > 1 and before[1] == end[1] { 2 } else { 3 }, 2, 3, 4, middle, 5]
   var positions = List<Text>()
   for at, named in places {
     if named == place { positions.push("HWBITFMV"[at..at + 1]) }
