@@ -24,7 +24,7 @@ them too, in the same methods, and `x16x16x16,12 --calling ppb` needs no `--call
     `--calling`.
 11. A call that I define is always the one that's rung.
 12. A command that rings a touch without the standard calls prints the same with them, and has the
-    same exit code.
+    same exit code, except that on an odd number of working bells they swap `W` and `M`.
 13. Adding a cover that no call moves never changes which calls are rung, or in which leads.
 
 ## Other rules

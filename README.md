@@ -65,6 +65,10 @@ bells, which are all but any covers:
 |-|-|-|-|-|-|-|-|-|
 | n | n−1 | n−2 | 2 | 3 | 4 | 5 | 2 if the lead's last change keeps second's still, or else 3 | 6, and so for any number |
 
+Where n is odd and the method has the standard calls (see below), `W` is n−2 and `M` is n−1, even if
+you define your own calls. So a bob at `W` in Plain Bob gives a course end that begins 152436 on any
+number of bells from six up. Grandsire and all Doubles go by the table.
+
 A call's letter goes before its position, and is `b` if it's left out. A count repeats a call or a
 group in brackets, so `2sH` is two of call `s` at Home. Groups nest, and either case will do. There
 can be 10,000 calls once the counts are written out.
@@ -197,7 +201,8 @@ a separate model that tries every option on 1 to 33 bells (src/model.tests):
 - that ringing comes to an end;
 - that the calls read from `--positions` have the letters, counts and positions that you wrote, and
   which texts are refused (src/positions.tests has a model of its own);
-- that the standard calls change nothing for a command that doesn't use them (rule 12);
+- that the standard calls change nothing but `W` and `M` for a command that doesn't use them
+  (rule 12);
 - the place that each position, such as `H` or `B`, stands for;
 - the lines of `--only courses`, and the spaces in `--only calling`;
 - the order of the bells' symbols;

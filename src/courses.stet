@@ -1,7 +1,6 @@
 // A course runs until a lead ends with the observation bell in the place that it opened in, or
 // until the touch ends.
 import ./compositions { Call, Composition }
-import ./covers
 import ./leads
 import ./positions
 import ./rows { Bell, Row }
@@ -89,14 +88,14 @@ pub fn print_courses<E>(
   print: fn(Str) fails E,
 ) {
   (length, lead) = (rung.size - 1, composition.lead)
-  working = covers.count_working(lead)
+  back = positions.Back.of(lead)
   var calls = List<Text>()
   for number in 0..length.ceil_div(lead.size) {
     start = number * lead.size
     if composition.call_begun(number, length) is some(call) {
       // The lead's last row can't be used, since the touch may come round before it.
       place = leads.end_place(lead, call, rung[start].place_of(observed))
-      calls.push(positions.write(call.name, place, working, leads.last_change(lead, call)))
+      calls.push(positions.write(call.name, place, back, leads.last_change(lead, call)))
     }
 
     // A touch ends with its opening row, so its last course does too.

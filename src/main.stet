@@ -96,11 +96,11 @@ spec fn Ring.places_calls(
   stage: Int,
   home: Int,
 ) -> Bool {
-  working = covers.count_working(composition.lead)
+  back = positions.Back.of(composition.lead)
   any calls: List<Call> {
     @knows(calls, composition.lead, stage)
       and positions.parse(text, calls) returns wanted
-      and placing.Plan { lead: composition.lead, calls, wanted, working, home }.is_followed_by(
+      and placing.Plan { lead: composition.lead, calls, wanted, back, home }.is_followed_by(
         composition
       )
   }
@@ -170,7 +170,7 @@ fn compose(options: Ring, lead: [Change], stage: Stage, home: Place) -> Composit
     }
     (none, some(text)) => {
       compositions.check_names(calls)
-      placing.compose(lead, calls, positions.parse(text, calls), covers.count_working(lead), home)
+      placing.compose(lead, calls, positions.parse(text, calls), positions.Back.of(lead), home)
     } catch e {
       fail BadInput { message: "--positions: {e}" }
     }

@@ -253,7 +253,7 @@ test "positions may use the standard bob and single" with scenarios {
     expect run_command("ring x16x16x16,12 --positions '3(W H W) sH' --only truth")
       == CommandResult { stdout: "True: 720 changes on 6 bells, and no row repeats.\n" }
     expect run_command("ring 7.1.7.1.7.1.7,2 --positions 'W sH' --only courses")
-      == CommandResult { stdout: "1463527  W sH\n1326547  W sH\n1642537  W sH\n1234567  W sH\n" }
+      == CommandResult { stdout: "1542367  W sH\n1325467  W sH\n1453267  W sH\n1234567  W sH\n" }
     expect run_command("ring {bristol} --positions '2H sH' --only courses") == CommandResult {
       stdout: "14235678  H\n13425678  H\n13245678  sH\n14325678  H\n12435678  H\n12345678  sH\n",
     }
@@ -267,6 +267,29 @@ test "a bob at Wrong in Plain Bob Triples is the one that it is in Major" with s
   with_tool(() => {
     expect run_command("ring 7.1.7.1.7.1.7,127 --positions W --only courses")
       == CommandResult { stdout: "1524367  W\n1354267  W\n1234567  W\n" }
+  })
+}
+
+test "W and M go by the method, whatever its covers and whoever defines its calls" with scenarios {
+  caters = """
+    143652789  M
+    163254789  M
+    123456789  M
+    152436789  W
+    135426789  W
+    123456789  W
+
+    """
+  with_tool(() => {
+    expect run_command("ring 7.1.7.1.7.1.7,127 -n 8 --positions 'W sH' --only courses")
+      == CommandResult {
+        stdout: "15423678  W sH\n13254678  W sH\n14532678  W sH\n12345678  W sH\n",
+      }
+
+    expect run_command("ring 9.1.9.1.9.1.9.1.9,129 --call b=14 --positions '3M 3bW' --only courses")
+      == CommandResult { exit_code: 1, stdout: caters }
+    expect run_command("ring 3,1.7.1.7.1.7.1 --call b=3.1 --positions W --only courses")
+      == CommandResult { stdout: "1436527  W\n1632547  W\n1234567  W\n" }
   })
 }
 

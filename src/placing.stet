@@ -1,8 +1,8 @@
 // Finds the lead for each call that's given by its position.
-import ./changes { Change, Place, Stage }
+import ./changes { Change, Place }
 import ./compositions { Call, Composition }
 import ./leads
-import ./positions { Wanted }
+import ./positions { Back, Wanted }
 import ./rows { Bell, Row }
 import ./touches
 
@@ -21,7 +21,7 @@ pub Unreachable is Shown {
 }
 
 // Some calls to place. The observation bell opens in its `home` place.
-pub spec data Plan { lead: [Change], calls: [Call], wanted: [Wanted], working: Stage, home: Int }
+pub spec data Plan { lead: [Change], calls: [Call], wanted: [Wanted], back: Back, home: Int }
 
 // At a lead end, the observation bell is in this place, and this many calls have been made.
 pub spec data Progress { place: Int, made: Int }
@@ -31,7 +31,7 @@ pub spec fn Plan.call_due(self, now: Progress) -> Call? {
   if not 0 <= now.made < @wanted.size or @lead.is_empty() { return none }
   next = @wanted[now.made]
   call = try @calls.get(next.call)
-  number = next.position.number(@working, leads.change_rung(@lead, call, @lead.size - 1))
+  number = next.position.number(@back, leads.change_rung(@lead, call, @lead.size - 1))
   if leads.lead_end(@lead, call, now.place) + 1 == number { call } else { none }
 }
 
@@ -71,10 +71,10 @@ pub fn compose(
   lead: [Change],
   calls: [Call],
   wanted: [Wanted],
-  working: Stage,
+  back: Back,
   home: Place,
 ) -> Composition {
-  spec plan = Plan { lead, calls, wanted, working, home }
+  spec plan = Plan { lead, calls, wanted, back, home }
 
   require leads.can_ring(lead, none), home < lead[0].moves.size
   require calls.all(call => call.fits(lead))
@@ -122,7 +122,7 @@ pub fn compose(
     invariant calling.filter_map(each => each) == wanted[..made].map(each => calls[each.call])
 
     (call, ends) = (calls[next.call], called[next.call])
-    number = next.position.number(working, leads.last_change(lead, call))
+    number = next.position.number(back, leads.last_change(lead, call))
     ahead = places_ahead(plain, place)
     wait = ahead.find_where(start => ends[start] + 1 == number) else {
       proof never_comes(plan, calling, plain, ahead)

@@ -1,7 +1,9 @@
 // Calling positions, such as H or :6, which say where a call leaves the observation bell.
 import unicode
-import ./changes { Change, Place, Stage }
+import ./changes { Change, Place }
 import ./compositions { Call }
+import ./covers
+import ./standard_calls
 
 // A place is named by the first of these that fits it.
 pub table Named | letter: Char {
@@ -20,13 +22,35 @@ pub type Position = named(Named) | numbered(Size)
 // A call with no letter is this one.
 const bob: Char = 'b'
 
+// The places of a method's H, W and M, counted from 1.
+pub type Back { home: Int, wrong: Int, middle: Int }
+
+// These go by the plain lead, whichever calls are rung.
+pub fn Back.of(lead: [Change]) -> Back {
+  spec n = covers.working(lead)
+
+  claim result.home == n
+  claim if n % 2 == 1 and standard_calls.suit(lead) {
+    result.wrong == n - 2 and result.middle == n - 1
+  } else {
+    result.wrong == n - 1 and result.middle == n - 2
+  }
+
+  home = covers.count_working(lead)
+  if home % 2 == 1 and standard_calls.exist_in(lead) {
+    Back { home, wrong: home - 2, middle: home - 1 }
+  } else {
+    Back { home, wrong: home - 1, middle: home - 2 }
+  }
+}
+
 // Returns the place, counted from 1, at the end of a lead with this last change. There may be no
 // such place.
-pub fn Position.number(self, working: Stage, last_change: Change) -> Int {
+pub fn Position.number(self, back: Back, last_change: Change) -> Int {
   match self {
-    :named(:home) => working
-    :named(:wrong) => working - 1
-    :named(:middle) => working - 2
+    :named(:home) => back.home
+    :named(:wrong) => back.wrong
+    :named(:middle) => back.middle
     :named(:run_in) => 2
     :named(:thirds) => 3
     :named(:fourths) => 4
@@ -37,11 +61,10 @@ pub fn Position.number(self, working: Stage, last_change: Change) -> Int {
 }
 
 // Writes a call that leaves the observation bell in this place, after this last change.
-pub fn write(name: Char, place: Place, working: Stage, last_change: Change) -> Text {
+pub fn write(name: Char, place: Place, back: Back, last_change: Change) -> Text {
   prefix = if name == bob { "" } else { "{name}" }
-  named = Named.all.first_where(
-    each => Position.named(each).number(working, last_change) == place + 1
-  ) else return "{prefix}:{place + 1}"
+  named = Named.all.first_where(each => Position.named(each).number(back, last_change) == place + 1)
+    else return "{prefix}:{place + 1}"
   "{prefix}{named.letter}"
 }
 

@@ -1,9 +1,10 @@
 import ./notation
 
-// Names each place in turn, for a call in a lead with this last change.
-fn names(call: Char, last_change: Str, stage: changes.Stage) -> Text {
+// Names each place in turn, for a call with this last change. Plain hunt moves every bell.
+fn names(call: Char, last_change: Str, stage: changes.Stage, method: Str = "x1") -> Text {
+  back = Back.of(notation.parse(method).expand(stage))
   change = notation.parse(last_change).expand(stage)[0]
-  List.filled_by(stage, place => write(call, Place(place), stage, change)).join(" ")
+  List.filled_by(stage, place => write(call, Place(place), back, change)).join(" ")
 }
 
 test "a place has the first name that fits it" {
@@ -12,6 +13,13 @@ test "a place has the first name that fits it" {
   expect names('b', "14", 6) == ":1 I B F W H"
   expect names('b', "3", 3) == "M W H"
   expect names('b', "1", 1) == "H"
+}
+
+test "on an odd number, W and M change places just if the method has the standard calls" {
+  expect names('b', "147", 7, "7.1.7.1.7.1.7,127") == ":1 I B F W M H"
+  expect names('b', "1478", 8, "7.1.7.1.7.1.7,127") == ":1 I B F W M H :8"
+  expect names('b', "147", 7, "3,1.7.1.7.1.7.1") == ":1 I B F M W H"
+  expect names('b', "145", 5, "5.1.5.1.5,125") == ":1 I B W H"
 }
 
 const names_of_calls = ["b", "s", "h"]

@@ -23,7 +23,7 @@ spec fn is_usual(last: Change, n: Int) -> Bool {
 }
 
 // The method has the standard calls.
-spec fn suit(lead: [Change]) -> Bool {
+pub spec fn suit(lead: [Change]) -> Bool {
   lead.last() is some(last) and is_usual(last, covers.working(lead))
 }
 
@@ -72,6 +72,13 @@ pub fn added_to(own: [Call], lead: [Change]) -> List<Call> {
   if not own.any(call => call.name == bob.name) { calls.push(bob) }
   if not own.any(call => call.name == single.name) { calls.push(single) }
   calls
+}
+
+pub fn exist_in(lead: [Change]) -> Bool {
+  require leads.can_ring(lead, none)
+  claim result == suit(lead)
+
+  bob_and_single(lead) is not none
 }
 
 fn bob_and_single(lead: [Change]) -> (Call, Call)? {
