@@ -246,6 +246,17 @@ test "ring says what's wrong with its positions" with scenarios {
   })
 }
 
+test "a missing space after B doesn't drop that call" with scenarios {
+  method = "x38x14x1258x36x14x58x16x78,12"
+  with_tool(() => {
+    expect run_command("ring {method} --positions 'B W' --only truth").stdout
+      .contains("1,056 changes")
+    expect run_command("ring {method} --positions BW --only truth") == refuses(
+      "--positions: 'BW' begins with a capital B. Use a space after it for Before, or a small b for a bob"
+    )
+  })
+}
+
 const bristol = "x58x14.58x58.36.14x14.58x14x18,18"
 
 test "positions may use the standard bob and single" with scenarios {
