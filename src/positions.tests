@@ -58,6 +58,21 @@ test "malformed positions are refused" {
   expect in_full(each("(W)(H)", "W(H)", "(W)H", "(W)2", "(2)", "s(H)")) fails :malformed(_)
 }
 
+// With the standard calls, which most methods have, and positions in capitals as they're printed.
+test "two calls with no space between them are never read as anything else" {
+  calls = ["b", "s"].map(name => Call.parse(name, "14", 1, 4))
+  positions = Named.all.map(named => "{named.letter}") + [":4"]
+  items =
+    ["", "b", "s", "2", "2s"].flat_map(front => positions.map(position => "{front}{position}"))
+  for first in items {
+    for second in items {
+      text = "{first}{second}"
+      count: Size? = parse(text, calls).size catch _ { none }
+      expect (text, count) == (text, none)
+    }
+  }
+}
+
 test "brackets have to match, and to hold something" {
   expect in_full(each("(H", "H)", ") H (", "((H)")) fails :unmatched_bracket
   expect in_full(each("()", "H 2( )", "(() H)")) fails :empty_group
@@ -113,6 +128,7 @@ fn model_item(item: Str) -> List<Text>? {
 
 fn model_once(item: Str) -> List<Text>? {
   if item.starts_with("(") { return model_items(try item[1..].strip_suffix(")")) }
+  if item.size > 1 and item[0] == 'B' { return none }
   for letter in ["", "b", "s", "h"] {
     position = item.lower_ascii().strip_prefix(letter) else continue
     name = if letter == "" { "b" } else { letter }
@@ -127,11 +143,11 @@ fn model_once(item: Str) -> List<Text>? {
 }
 
 test "every short text is read as a slow reader reads it" {
-  symbols = "( )20:sHw"
-  first = each(0..9)
-  for number in 0..9.pow(5) {
+  symbols = "( )20:sHwB"
+  first = each(0..10)
+  for number in 0..10.pow(5) {
     var text: Text = symbols[first..first + 1]
-    for power in 0..5 { text.push(symbols[number / 9.pow(power) % 9]) }
+    for power in 0..5 { text.push(symbols[number / 10.pow(power) % 10]) }
 
     calls: Text? = in_full(text) catch _ { none }
     expect (text, calls) == (text, model_items(text)?.join(" "))
