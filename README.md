@@ -70,8 +70,9 @@ you define your own calls. So a bob at `W` in Plain Bob gives a course end that 
 number of bells from six up. Grandsire and all Doubles go by the table.
 
 A call's letter goes before its position, and is `b` if it's left out. A count repeats a call or a
-group in brackets, so `2sH` is two of call `s` at Home. Groups nest, and either case will do. There
-can be 10,000 calls once the counts are written out.
+group in brackets, so `2sH` is two of call `s` at Home. Groups nest, and either case will do,
+except that a capital `B` is refused as a call's letter: write `B W` for two calls, or `bW` for one.
+There can be 10,000 calls once the counts are written out.
 
 Each call goes in the next lead that brings it up. After the last, plain leads run to a course end,
 which is a lead end with the observation bell in the place that it opened in. Then the positions

@@ -153,13 +153,12 @@ fn Request.options(self, spelling: Spelling) -> Text {
 
   if @positions.size > 0 {
     items = @positions.map(placed => {
-      letter = if spelling is :dotted {
-        placed.call.letter
-      } else {
-        placed.call.letter.replace("b", "")
+      letter = match placed.call.letter {
+        "b" => if spelling is :dotted { "b" } else { "" }
+        else => spelling.cased(placed.call.letter)
       }
 
-      spelling.cased(letter + placed.position)
+      letter + spelling.cased(placed.position)
     })
 
     options.add(" --positions '{items.join(" ")}'")

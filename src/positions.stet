@@ -80,6 +80,7 @@ pub type PositionsError =
   | empty_group
   | no_calls
   | too_many_calls
+  | before_as_call(written: Text)
   | plain_as_call(written: Text)
   | undefined(written: Text, name: Char)
 
@@ -91,6 +92,7 @@ pub PositionsError is Shown {
       :empty_group => "a group needs at least one call"
       :no_calls => "there are no calls"
       :too_many_calls => "there are more than {max_calls.with_commas()} calls"
+      :before_as_call(written) => "'{written}' begins with a capital B. Use a space after it for Before, or a small b for a bob"
       :plain_as_call(written) => "'{written}' isn't a call, since p is a plain lead"
       :undefined(written, name) => "'{written}' needs call '{name}', which --call doesn't define"
     }
@@ -145,6 +147,9 @@ fn parse_count(text: Str, word: Str) -> Count {
 
 fn parse_call(written: Str, calls: [Call], word: Str) -> Wanted {
   (letter, position) = cut_position(written) else fail PositionsError.malformed(word)
+
+  // BW is as likely to be Before and Wrong, with the space missing, as a bob at Wrong.
+  if letter == "B" { fail PositionsError.before_as_call(written) }
   name = match letter.lower_ascii().char_list() {
     [] => bob
     [only] if only is 'a'..='z' => only

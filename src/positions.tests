@@ -58,6 +58,13 @@ test "malformed positions are refused" {
   expect in_full(each("(W)(H)", "W(H)", "(W)H", "(W)2", "(2)", "s(H)")) fails :malformed(_)
 }
 
+test "a capital B is a position, and never a call's letter" {
+  (count, call) = each(("", "BW"), ("2", "Bh"), ("", "B:4"), ("", "BB"), ("", "Bb"))
+  expect in_full("H ({count}{call})") fails :before_as_call(call)
+  expect parse(call, []) fails :before_as_call(call)
+  expect in_full("B bB sB bW 2B") == "bB bB sB bW bB bB"
+}
+
 // With the standard calls, which most methods have, and positions in capitals as they're printed.
 test "two calls with no space between them are never read as anything else" {
   calls = ["b", "s"].map(name => Call.parse(name, "14", 1, 4))
