@@ -480,6 +480,19 @@ test "a dash in a file is an x" with scenarios {
   })
 }
 
+fn refuses_option(word: Str) -> CommandResult {
+  refuses(
+    "notation: '{word}' is an option. If you meant it as notation, write xN for -n, or xP for -p"
+  )
+}
+
+test "-n in a file isn't rung as notation" with scenarios {
+  with_tool(() => {
+    write_file("bob.txt", "x1x1x1,2 -n 6\n")
+    expect run_command("ring --file bob.txt --only truth") == refuses_option("-n")
+  })
+}
+
 test "all but one option at the end of a file is notation" with scenarios {
   text = each(
     "x --bells 4 14",
