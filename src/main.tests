@@ -493,6 +493,31 @@ test "-n in a file isn't rung as notation" with scenarios {
   })
 }
 
+// The options come from --help, so this covers any that's added later. Only -h is notation, as xH.
+test "no option of ring's is rung as notation" with scenarios {
+  gap = each(" ", "\t", "\r\n", "\u{a0}", "\u{2028}")
+  with_tool(() => {
+    help = run_command("ring --help").stdout
+    options = help.words().map(word => word.trim_suffix(",")).filter(word => word.starts_with("-"))
+    expect options.has("-n") and options.has("--only")
+    for option in options.filter(word => word != "-h") {
+      for words in [
+        ["x16", option, "6", "x"],
+        [option, "6", "x16", "x"],
+        ["x", "6", "x16", option],
+      ] {
+        text = words.join(gap)
+        for refusal in [
+          run_command("ring -- '{text}'"),
+          run_command("ring --file -", input: text),
+        ] {
+          expect (text, refusal.exit_code, refusal.stdout) == (text, 2, "")
+        }
+      }
+    }
+  })
+}
+
 test "all but one option at the end of a file is notation" with scenarios {
   text = each(
     "x --bells 4 14",
