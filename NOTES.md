@@ -44,7 +44,7 @@ them too, in the same methods, and `x16x16x16,12 --calling ppb` needs no `--call
   The spec's "final return" is the one with the calling done, so `bbbp` of Plain Bob Minor is false.
 - An inside place is never supplied, so `13` is refused on six bells. So are places out of order.
 - Notation that reads as an option, such as `--` for `xx` or `-h` for `xH`, has to follow a `--` on
-  the command line.
+  the command line. Even there, a word that's exactly `-n` or `-p` is refused, but not in a `--call`.
 - A file's option and its value are its last two words, so a `--start` row there has no spaces in
   it. Any Unicode space or line break ends a word. A second option, or `--bells=6`, is read as
   notation, and so is refused.

@@ -46,8 +46,11 @@ An extent of Grandsire Doubles:
 
 A file holds notation of any length, in UTF-8. That may be followed by either `--bells N` or
 `--start ROW`, which counts as if it were on the command line, and so can't be given there too.
-Everything else in the file is notation, with `-` for `x` as usual. So `--` there is `xx`, and `-n`
-is `xN`. A line break or a tab counts as a space, and a byte-order mark at the start is ignored.
+Everything else in the file is notation, with `-` for `x` as usual. So `--` there is `xx`. A line
+break or a tab counts as a space, and a byte-order mark at the start is ignored.
+
+The method's notation, in a file or an argument, is refused if one of its words is exactly `-n` or
+`-p`, which are likely to be meant as options. As notation, write them `xN` and `xP`.
 
 ## Calling by position
 
@@ -164,7 +167,7 @@ NOTES.md.
    - Nothing in the file is left out but a byte-order mark, and spaces after the notation.
    - A final `--bells` or `--start` is found whatever spaces are around it, and changes no other
      option. It's then treated as on the command line, and is refused if it's given there too, or
-     if `--bells` isn't a number from 1 to 33. `-n` doesn't count: in a file it's notation.
+     if `--bells` isn't a number from 1 to 33. A file can't give it as `-n`.
    - `ring` reads no file and no standard input unless it has `--file` and no notation argument.
 8. The calls that are read from `--positions` are all made, in order, and no others are. Each goes
    in the first lead that would leave the observation bell in its position, and the part ends at the
@@ -186,6 +189,7 @@ if they're valid, and refused if they aren't. The path's bell is the one that `-
 the observation bell the one that `--observe` names. Otherwise they're the highest numbered bell and
 the highest numbered working bell. Beyond those, it's proved that `ring` refuses a request only if:
 - its positions can't be read;
+- its notation has `-n` or `-p` in it;
 - rule 3 refuses its places, rule 7 its file's option, or rule 9 its positions;
 - a call is defined twice;
 - it has both `--calling` and `--positions`, or a `--call` with neither;
@@ -198,6 +202,7 @@ a separate model that tries every option on 1 to 33 bells (src/model.tests):
 - reading the command line, a file or standard input, and so the pipe from `compress` to `ring`;
 - that a file's `--bells` takes the same numbers as the command line's, and that a `--bells` or
   `--start` anywhere but at the file's end is refused;
+- that notation is refused for `-n` or `-p` just if that's a whole word;
 - that the command as a whole accepts a valid request, and doesn't panic;
 - that ringing comes to an end;
 - that the calls read from `--positions` have the letters, counts and positions that you wrote, and

@@ -2,6 +2,7 @@
 import cli
 import io
 import system
+import unicode
 import ./changes { Change, Place, Stage }
 import ./compositions { Call, Composition }
 import ./courses
@@ -294,6 +295,20 @@ fn Ring.with_option_from(self, contents: notation_file.Contents) -> Ring {
   options
 }
 
+// As - is x, and N and P are places, these two options would otherwise be rung.
+fn check_for_options(text: Str) {
+  claim if fails { text.contains("-n") or text.contains("-p") }
+
+  for option in ["-n", "-p"] {
+    // Searching first saves splitting a long file into words.
+    if text.contains(option) and unicode.words(text).has(option) {
+      fail BadInput {
+        message: "notation: '{option}' is an option. If you meant it as notation, write xN for -n, or xP for -p",
+      }
+    }
+  }
+}
+
 // What compress prints, read as a file, asks for the lead and the opening row that it recovered.
 pub proof fn printed_notation_is_rung(
   file: Str,
@@ -309,6 +324,7 @@ pub proof fn printed_notation_is_rung(
 
   claim not file.starts_with(byte_order_mark)
   claim options.can_add(contents)
+  claim check_for_options(contents.notation) succeeds
   claim notation.stands_for(contents.notation, lead, opening.stage())
   claim if options.with_option_from(contents) returns both
       and notation.parse(contents.notation) returns written {
@@ -379,7 +395,8 @@ fn ring(text: Str, options: Ring) -> u8 {
 
   // It refuses nothing that its readers accept.
   claim if fails BadInput(_) {
-    notation.parse failed _
+    check_for_options failed _
+      or notation.parse failed _
       or opening_row failed _
       or notation.Notation.expand failed _
       or observed_bell failed _
@@ -434,6 +451,7 @@ fn ring(text: Str, options: Ring) -> u8 {
       and io.printed() == report.repeat_lines(rung, repeats) + report.verdict(rung, repeats) + "\n"
   }
 
+  check_for_options(text)
   method = notation.parse(text) catch e { fail BadInput { message: "notation: {e}" } }
   opening = opening_row(options, method.fewest_bells())
   lead = method.expand(opening.stage()) catch e { fail BadInput { message: "notation: {e}" } }

@@ -474,7 +474,10 @@ test "a dash in a file is an x" with scenarios {
   with_tool(() => {
     expect run_command("ring --file - --only rows", input: "14 -- 14\n")
       == CommandResult { ..prints_rows("1234 1324 3142 1324 1234"), exit_code: 1 }
-    expect run_command("ring --file -", input: "14 -n 4") == run_command("ring 14xN.4")
+    for text in ["14 -N 4", "14-n 4", "14 -n.4", "14.-n 4"] {
+      expect run_command("ring --file -", input: text) == run_command("ring 14xN.4")
+    }
+
     expect run_command("ring --file -", input: "-h") == run_command("ring xH")
     expect run_command("ring --file -", input: "-- --bells 4") == run_command("ring xx -n 4")
   })
@@ -490,6 +493,26 @@ test "-n in a file isn't rung as notation" with scenarios {
   with_tool(() => {
     write_file("bob.txt", "x1x1x1,2 -n 6\n")
     expect run_command("ring --file bob.txt --only truth") == refuses_option("-n")
+  })
+}
+
+test "the refusal names the option, whatever else is wrong with the notation" with scenarios {
+  word = each("-n", "-p")
+  with_tool(() => {
+    for text in ["{word}", "\u{feff}{word} 6 x", "x {word} 21 --only rows", "x {word} --bells 26"] {
+      expect run_command("ring --file -", input: text) == refuses_option(word)
+    }
+
+    expect run_command("ring -- {word}") == refuses_option(word)
+    expect run_command("ring 'x14 {word} 4'") == refuses_option(word)
+  })
+}
+
+test "-n is still notation in a call" with scenarios {
+  with_tool(() => {
+    expect run_command("ring xN --call b=-n --calling b")
+      == run_command("ring xN --call b=xN --calling b")
+    expect run_command("ring xN --call b=-n --calling b").exit_code == 0
   })
 }
 

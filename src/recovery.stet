@@ -41,7 +41,7 @@ pub spec fn asks_for(arguments: [u8], lead: [Change], opening: Row) -> Bool {
   stage = opening.stage()
   words = arguments.parts(' ')
   if any word in words { not notation_file.is_plain_word(word) } { return false }
-  if not notation.stands_for(words[0], lead, stage) { return false }
+  if words[0].has('-') or not notation.stands_for(words[0], lead, stage) { return false }
   if words.size == 1 {
     return opening.is_rounds() and notation.implies_stage(words[0], stage)
   }
