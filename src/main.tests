@@ -647,6 +647,20 @@ test "compress reads a file, and says what's wrong with it" with scenarios {
   })
 }
 
+const no_return = "bells: note: the rows don't come round, so ring would go on past them\n"
+
+test "compress says if the rows don't come round" with scenarios {
+  with_tool(() => {
+    expect run_command("compress", input: "1234\n2143\n2413\n4231\n4321\n")
+      == CommandResult { stdout: "x14\n", stderr: no_return }
+
+    // This is a plain course of Plain Bob Minor, without its opening rounds.
+    rows = run_command("ring x16x16x16,12 --only rows").stdout.trim_prefix("123456\n")
+    recovered = run_command("compress", input: rows)
+    expect recovered.exit_code == 0 and recovered.stderr == no_return
+  })
+}
+
 test "a reader that goes away ends the tool with 141" with scenarios {
   with_tool(() => {
     process = start_command("ring x16")
