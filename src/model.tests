@@ -792,13 +792,16 @@ fn check_walk(walk: Walk, bells: Bells) {
   }
 
   arguments = model_arguments(rows)
-  expect run_command("compress", input: as_lines(lines))
-    == CommandResult { stdout: "{arguments}\n", stderr: note }
+  recovered = run_command("compress", input: as_lines(lines))
+  expect recovered == CommandResult { stdout: "{arguments}\n", stderr: note }
 
   printed = run_command("ring {arguments} --only rows").stdout
   expect run_command("ring --file - --only rows", input: "{arguments}\n").stdout == printed
   expect printed.starts_with(as_lines(rung_again))
   expect note.is_empty() or printed == as_lines(rung_again)
+
+  // There's a note just if ring doesn't ring exactly these rows.
+  expect recovered.stderr.is_empty() == (printed == as_lines(rows.map(spell)))
 }
 
 test "compress matches the model" (walk: Walk, few: FewBells, bells: Bells) with scenarios {

@@ -51,10 +51,10 @@ pub spec fn asks_for(arguments: [u8], lead: [Change], opening: Row) -> Bool {
   words[1] == "--bells" and words[2] == signed_decimal(stage) and opening.is_rounds()
 }
 
-// The touch agrees with the written rows, and either has them all or ends at the line `stop`.
+// The touch agrees with the written rows, and either has just those or ends at the line `stop`.
 spec fn rings_again(rung: [Row], written: [WrittenRow], stop: Size?) -> Bool {
   (every at in 0..min(rung.size, written.size) { rung[at] == written[at].row }) and match stop {
-    none => rung.size >= written.size
+    none => rung.size == written.size
     some(line) => 0 < rung.size < written.size and written[rung.size - 1].line == line
   }
 }
