@@ -14,8 +14,8 @@ them too, in the same methods, and `x16x16x16,12 --calling ppb` needs no `--call
    calling done.
 5. A touch is called true only if no row repeats before the final return, and I'm told of every
    repeat.
-6. Notation that's recovered from my rows rings those rows again, however long it is, or I'm told
-   where it would stop short.
+6. Notation that's recovered from my rows rings those rows again, however long it is. If `ring`
+   wouldn't ring exactly my rows from it, `compress` tells me.
 7. Notation from a file gives the same output and exit code as that notation and its option would on
    the command line. All of the file is used.
 8. Every call that I give by position is made, in order, at its first chance, and no others are.
@@ -72,4 +72,5 @@ them too, in the same methods, and `x16x16x16,12 --calling ppb` needs no `--call
 - `compress` writes outside places in full, and doesn't pick out calls: they become part of a longer
   lead. It shortens the changes only if they're a whole number of leads.
 - If the opening row returns before the last row, `compress` says on standard error that `ring`
-  would stop there, and still exits with 0.
+  would stop there, and still exits with 0. That's its only note on coming round, even if the last
+  row isn't the opening one.

@@ -128,6 +128,9 @@ A pipe hands it to `ring`, however long it is:
 
     $ bells compress rows.txt | bells ring --file - --only truth
 
+`ring` stops when the opening row returns. If that's before your last row, or your rows don't come
+round at all, `compress` says so on standard error, since `ring`'s verdict won't be on your rows.
+
 The exit code is 0 for a true touch or recovered notation, 1 for a false touch, 2 for bad input, and
 3 if standard output couldn't be written. A closed pipe, as with `| head`, ends it quietly with 141.
 
@@ -157,8 +160,8 @@ NOTES.md.
    1 if it's false, or else 3 just if it couldn't be written to standard output.
 6. What `compress` prints rings the given rows again through `ring --file`, however long it is.
    - If the opening row returns before your last row, `ring` stops there, and `compress` writes a
-     note that names the line. If your rows don't come round, `ring` goes on past them. Either way,
-     its verdict is on what it rang, and not on your rows.
+     note that names the line. If it never returns, `ring` goes on past your rows, and a note says
+     so. With neither note, `ring` rings exactly your rows.
    - The only other note comes just if the notation is too long for an argument.
    - No shorter lead makes the rows in a whole number of leads.
    - Well-formed rows are refused only if there are fewer than two, they differ in size, or a bell

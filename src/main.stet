@@ -503,7 +503,11 @@ spec fn can_be_passed(arguments: [u8]) -> Bool {
 
 spec fn notes_on(found: recovery.Recovered) -> [LogLine] {
   on_size: [LogLine] = if can_be_passed(found.arguments) { [] } else { [too_long_note()] }
-  if found.early_return is some(line) { on_size + [early_return_note(line)] } else { on_size }
+  match found.first_return {
+    :last_row => on_size
+    :early(line) => on_size + [early_return_note(line)]
+    :missing => on_size + [no_return_note()]
+  }
 }
 
 fn compress(file: cli.FileOrDash?) {
@@ -517,10 +521,11 @@ fn compress(file: cli.FileOrDash?) {
     last recovery.recover returned found and io.printed() == found.arguments.bytes + "\n"
   }
 
-  // If it says nothing more, ring can be started with those arguments, and rings all the rows.
+  // If it says nothing more, ring can be started with those arguments, and rings just the rows.
   claim if succeeds {
     last recovery.recover returned found
-      and (Log.line never called) == (can_be_passed(found.arguments) and found.early_return is none)
+      and (Log.line never called)
+        == (can_be_passed(found.arguments) and found.first_return is :last_row)
   }
 
   // Each note is written just when it applies.
@@ -537,7 +542,11 @@ fn compress(file: cli.FileOrDash?) {
     Log.line(too_long_note())
   }
 
-  if recovered.early_return is some(line) { Log.line(early_return_note(line)) }
+  match recovered.first_return {
+    :last_row => {}
+    :early(line) => Log.line(early_return_note(line))
+    :missing => Log.line(no_return_note())
+  }
 }
 
 fn too_long_note() -> LogLine {
@@ -546,6 +555,10 @@ fn too_long_note() -> LogLine {
 
 fn early_return_note(line: Size) -> LogLine {
   "bells: note: the opening row returns on line {line}, so ring would stop there"
+}
+
+fn no_return_note() -> LogLine {
+  "bells: note: the rows don't come round, so ring would go on past them"
 }
 
 fn print_lines(fill: fn(fn(Str) fails io.Error) fails io.Error) {

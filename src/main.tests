@@ -630,7 +630,7 @@ test "compress recovers well-known methods from their rows" with scenarios {
 test "compress reads a file, and says what's wrong with it" with scenarios {
   with_tool(() => {
     write_file("rows", "\u{feff}1234\n2143\n2413\n")
-    expect run_command("compress rows") == CommandResult { stdout: "x14\n" }
+    expect run_command("compress rows") == CommandResult { stdout: "x14\n", stderr: no_return }
     expect run_command("compress missing") == refuses("\"missing\": no such file or folder")
     expect run_command("compress -", input: "123\n312")
       == refuses("line 2: bell 3 moves more than one place")

@@ -791,6 +791,11 @@ fn check_walk(walk: Walk, bells: Bells) {
     }
   }
 
+  comes_round = rows[1..].has(rows[0])
+  if not comes_round {
+    note = "bells: note: the rows don't come round, so ring would go on past them\n"
+  }
+
   arguments = model_arguments(rows)
   recovered = run_command("compress", input: as_lines(lines))
   expect recovered == CommandResult { stdout: "{arguments}\n", stderr: note }
@@ -798,7 +803,7 @@ fn check_walk(walk: Walk, bells: Bells) {
   printed = run_command("ring {arguments} --only rows").stdout
   expect run_command("ring --file - --only rows", input: "{arguments}\n").stdout == printed
   expect printed.starts_with(as_lines(rung_again))
-  expect note.is_empty() or printed == as_lines(rung_again)
+  expect comes_round == (printed == as_lines(rung_again))
 
   // There's a note just if ring doesn't ring exactly these rows.
   expect recovered.stderr.is_empty() == (printed == as_lines(rows.map(spell)))

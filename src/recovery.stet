@@ -29,11 +29,13 @@ pub RecoveryError is Shown {
   }
 }
 
+// Where the opening row first returns, which is where ringing would stop.
+pub type Return = last_row | early(line: Size) | missing
+
 pub data Recovered {
   // What to give the ring command to get the rows back.
   arguments: Text,
-  // The line of a return to the opening row that has more rows after it. Ringing would stop there.
-  early_return: Size?,
+  first_return: Return,
 }
 
 // Given these arguments, the ring command opens with this row and rings this lead.
@@ -51,15 +53,16 @@ pub spec fn asks_for(arguments: [u8], lead: [Change], opening: Row) -> Bool {
   words[1] == "--bells" and words[2] == signed_decimal(stage) and opening.is_rounds()
 }
 
-// The touch agrees with the written rows, and either has just those or ends at the line `stop`.
-spec fn rings_again(rung: [Row], written: [WrittenRow], stop: Size?) -> Bool {
+// The touch agrees with the written rows, and has just those, stops short, or goes on past them.
+spec fn rings_again(rung: [Row], written: [WrittenRow], stop: Return) -> Bool {
   (every at in 0..min(rung.size, written.size) { rung[at] == written[at].row }) and match stop {
-    none => rung.size == written.size
-    some(line) => 0 < rung.size < written.size and written[rung.size - 1].line == line
+    :last_row => rung.size == written.size
+    :early(line) => 0 < rung.size < written.size and written[rung.size - 1].line == line
+    :missing => rung.size > written.size
   }
 }
 
-// Recovered notation rings the rows again, or says where it would stop short.
+// Recovered notation rings exactly the rows again, or says that it would stop short or go on.
 pub proof fn recovered_notation_rings_the_rows(text: Str) {
   claim if recover(text) returns recovered {
     written = read_rows(text)
@@ -72,7 +75,7 @@ pub proof fn recovered_notation_rings_the_rows(text: Str) {
       and find_lead(written) returns lead
       and Composition.plain_course(lead) returns course
       and touches.ring(written[0].row, course) returns rung {
-    rings_again(rung, written, recovered.early_return)
+    rings_again(rung, written, recovered.first_return)
   }
 
   if recover(text) returns found
@@ -81,34 +84,44 @@ pub proof fn recovered_notation_rings_the_rows(text: Str) {
       and Composition.plain_course(lead) returns course
       and touches.ring(written[0].row, course) returns rung {
     same_changes_make_same_rows(rung, written, lead, min(rung.size, written.size))
-    stops_at_early_return(rung, written, found.early_return)
+    stops_at_first_return(rung, written, found.first_return)
   }
 }
 
-// The line is the first on which the opening row returns before the last row, if it ever does.
-spec fn is_early_return(line: Size?, written: [WrittenRow]) -> Bool {
+spec fn is_first_return(found: Return, written: [WrittenRow]) -> Bool {
   any at in 1..written.size {
-    (every earlier in 1..at { written[earlier].row != written[0].row })
-      and if at == written.size - 1 {
-        line is none
-      } else {
-        written[at].row == written[0].row and line == written[at].line
-      }
+    (every earlier in 1..at { written[earlier].row != written[0].row }) and match found {
+      :last_row => at == written.size - 1 and written[at].row == written[0].row
+      :early(line) =>
+        at < written.size - 1 and written[at].row == written[0].row and line == written[at].line
+      :missing => at == written.size - 1 and written[at].row != written[0].row
+    }
   }
 }
 
 // Takes a row on each line that isn't blank.
 pub fn recover(text: Str) -> Recovered {
   claim succeeds == (read_rows(text) returns given and given.size >= 2 and can_be_rung(given))
-  claim if succeeds { is_early_return(result.early_return, read_rows(text)) }
+  claim if succeeds { is_first_return(result.first_return, read_rows(text)) }
 
   written = read_rows(text)
   if written.size < 2 { fail RecoveryError.too_few_rows }
-  opening = written[0].row
   Recovered {
-    arguments: ring_arguments(find_lead(written), opening),
-    early_return: written[1..written.size - 1].first_where(each => each.row == opening)?.line,
+    arguments: ring_arguments(find_lead(written), written[0].row),
+    first_return: find_return(written),
   }
+}
+
+fn find_return(written: [WrittenRow]) -> Return {
+  require written.size >= 2
+  claim is_first_return(result, written)
+
+  for at in 1..written.size {
+    if written[at].row != written[0].row { continue }
+    return if at == written.size - 1 { :last_row } else { :early(written[at].line) }
+  }
+
+  :missing
 }
 
 // The numbers of the lines that aren't blank, up to line `last`.

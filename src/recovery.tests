@@ -2,7 +2,7 @@ fn recovered(rows: Str) -> Recovered { recover(rows.replace(" ", "\n")) }
 
 test "repeated leads are written once" {
   expect recovered("1234 2143 2413 4231 4321 3412 3142 1324 1234")
-    == Recovered { arguments: "x14", early_return: none }
+    == Recovered { arguments: "x14", first_return: :last_row }
 }
 
 test "rows needn't come round, and a part of a lead isn't taken for a whole one" {
@@ -15,8 +15,11 @@ test "an option says what the notation doesn't" {
   expect recovered("321 231").arguments == "3 --start 321"
 }
 
-test "an early return is noticed" {
-  expect recovered("1234 2143 1234 1324") == Recovered { arguments: "xx14", early_return: 3 }
+test "an early return is noticed, and so is a missing one" {
+  expect recovered("1234 2143 1234 1324")
+    == Recovered { arguments: "xx14", first_return: :early(3) }
+  expect recovered("1234 2143 2413").first_return == :missing
+  expect recovered("1234 1234").first_return == :last_row
 }
 
 test "blank lines, spaces and CR LF are ignored" {

@@ -50,17 +50,19 @@ rows_for_bytes() {
   }'
 }
 
-# The longest notation that gets no note can really be rung.
+# The longest notation that isn't called too long can really be rung. These rows never come round.
+no_return="bells: note: the rows don't come round, so ring would go on past them"
 rows_for_bytes 131071 > longest
 arguments=$("$PROGRAM" compress longest 2> note)
-test ! -s note
+test "$(cat note)" = "$no_return"
 code=0
 "$PROGRAM" ring $arguments --only rows > rung || code=$?
 test "$code" = 1
 head -n "$(wc -l < longest)" rung | cmp - longest
 
 rows_for_bytes 131072 | "$PROGRAM" compress > notation 2> note
-test "$(cat note)" = 'bells: note: this notation is too long for an argument, so give it to ring with --file'
+test "$(cat note)" = "bells: note: this notation is too long for an argument, so give it to ring with --file
+$no_return"
 
 # On the most bells, a cycle of 31 and a swap of the other two come round after 62 leads.
 test "$("$PROGRAM" ring WYZ.1 --only truth)" = 'True: 124 changes on 33 bells, and no row repeats.'

@@ -21,9 +21,9 @@ proof fn splits_into_words(text: [u8], option: [u8], value: [u8]) {
   claim (text + [' '] + option + [' '] + value).parts(' ') == [text, option, value]
 }
 
-proof fn stops_at_early_return(rung: [Row], written: [WrittenRow], line: Size?) {
-  require rung.size >= 2, written.size >= 2, is_early_return(line, written)
+proof fn stops_at_first_return(rung: [Row], written: [WrittenRow], stop: Return) {
+  require rung.size >= 2, written.size >= 2, is_first_return(stop, written)
   require rung[rung.size - 1] == rung[0], every at in 1..(rung.size - 1) { rung[at] != rung[0] }
   require every at in 0..min(rung.size, written.size) { rung[at] == written[at].row }
-  claim rings_again(rung, written, line)
+  claim rings_again(rung, written, stop)
 }
