@@ -1,10 +1,5 @@
 # Notes
 
-## Open question
-Should `--calling` know the standard bob and single? They were asked for only in `--positions`. But
-`--only calling` prints their letters, and rule 10 says that `--calling` rings those. So it knows
-them too, in the same methods, and `x16x16x16,12 --calling ppb` needs no `--call`.
-
 ## Rules that must always hold
 1. Every row has each bell exactly once.
 2. No bell moves more than one place from one row to the next.
@@ -26,6 +21,7 @@ them too, in the same methods, and `x16x16x16,12 --calling ppb` needs no `--call
 12. A command that rings a touch without the standard calls prints the same with them, and has the
     same exit code, except that on an odd number of working bells they swap `W` and `M`.
 13. Adding a cover that no call moves never changes which calls are rung, or in which leads.
+14. `--calling` knows the standard calls, in the same methods as `--positions` does.
 
 ## Other rules
 - The opening row is row 0. A repeat is reported against the first time that its row was rung.
