@@ -187,6 +187,13 @@ NOTES.md.
     above, and they have the changes given there. They never count as a second definition. Wherever
     a letter that you've defined is rung, it's rung as you defined it.
 
+Rule 13, that a cover which no call moves doesn't change the calling, is proved a step at a time.
+With covers added to a lead that moves some bell, and to your calls:
+- the working bells, the default observation bell and the places of `H`, `W` and `M` are the same;
+- the known calls are the same, with the covers still;
+- the same positions put the same calls in the same leads, or can't be placed either way;
+- the same calling comes round after as many changes.
+
 Notation, calls, callings, rows, `--start`, `--path` and `--observe` are each proved to be accepted
 if they're valid, and refused if they aren't. The path's bell is the one that `--path` names, and
 the observation bell the one that `--observe` names. Otherwise they're the highest numbered bell and
@@ -212,6 +219,7 @@ a separate model that tries every option on 1 to 33 bells (src/model.tests):
   which texts are refused (src/positions.tests has a model of its own);
 - that the standard calls change nothing but `W` and `M` for a command that doesn't use them
   (rule 12);
+- that those steps add up to rule 13 for the whole command, from the text that you give it;
 - the place that each position, such as `H` or `B`, stands for;
 - the lines of `--only courses`, and the spaces in `--only calling`;
 - the order of the bells' symbols;

@@ -44,6 +44,14 @@ pub fn Back.of(lead: [Change]) -> Back {
   }
 }
 
+pub proof fn covers_keep_back(lead: [Change], bare: [Change]) {
+  require covers.is_covered_lead(lead, bare)
+  claim Back.of(lead) == Back.of(bare)
+
+  covers.keep_working_bells(lead, bare)
+  standard_calls.covers_keep_calls([], lead, [], bare)
+}
+
 // Returns the place, counted from 1, at the end of a lead with this last change. There may be no
 // such place.
 pub fn Position.number(self, back: Back, last_change: Change) -> Int {

@@ -74,6 +74,15 @@ pub fn added_to(own: [Call], lead: [Change]) -> List<Call> {
   calls
 }
 
+// With covers added, a method has the same calls, and they keep the covers still.
+pub proof fn covers_keep_calls(own: [Call], lead: [Change], bare_own: [Call], bare: [Change]) {
+  require covers.is_covered_lead(lead, bare), covers.are_covered_calls(own, bare_own)
+  claim suit(lead) == suit(bare)
+  claim covers.are_covered_calls(added_to(own, lead), added_to(bare_own, bare))
+
+  covers.keep_working_bells(lead, bare)
+}
+
 pub fn exist_in(lead: [Change]) -> Bool {
   require leads.can_ring(lead, none)
   claim result == suit(lead)
