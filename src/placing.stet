@@ -207,7 +207,6 @@ pub proof fn covers_move_no_call(
     plan.after(count) == bare.after(count)
       and covers.is_called_alike(plan.call_due(plan.after(count)), bare.call_due(bare.after(count)))
   } by {
-    same_progress(plan, bare, count)
     same_call_due(plan, bare, plan.after(count))
   }
 }

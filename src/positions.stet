@@ -48,6 +48,7 @@ pub proof fn covers_keep_back(lead: [Change], bare: [Change]) {
   require covers.is_covered_lead(lead, bare)
   claim Back.of(lead) == Back.of(bare)
 
+  // Only the working bells and the standard calls decide these places.
   covers.keep_working_bells(lead, bare)
   standard_calls.covers_keep_calls([], lead, [], bare)
 }

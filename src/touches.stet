@@ -65,6 +65,8 @@ pub proof fn covers_keep_length(
   if ring(opening, composition) returns rung and ring(bare_opening, bare) returns other {
     last = min(rung.size, other.size) - 1
     covers_stay_behind(rung, composition, other, bare, last)
+
+    // So where either touch ends, the other has come round too, with its calling done.
     prove (rung[last] == opening) == (other[last] == bare_opening)
     prove composition.fewest_changes() == bare.fewest_changes()
   }

@@ -133,17 +133,12 @@ proof fn same_lead_end(lead: [Change], called: Call?, bare: [Change], other: Cal
   claim leads.lead_end(lead, called, start) == leads.lead_end(bare, other, start)
 
   same_place_after(lead, called, bare, other, start, lead.size)
-  prove leads.lead_end(lead, called, start) == leads.lead_end(bare, other, start) by {
-    unfold leads.lead_end(lead, called, start)
-    unfold leads.lead_end(bare, other, start)
-  }
 }
 
 proof fn same_call_due(plan: Plan, bare: Plan, now: Progress) {
   require plan.is_covered(bare)
   claim covers.is_called_alike(plan.call_due(now), bare.call_due(now))
 
-  covers.keep_working_bells(plan.lead, bare.lead)
   if plan.wanted.get(now.made) is some(next) and next.call < plan.calls.size {
     same_lead_end(plan.lead, plan.calls[next.call], bare.lead, bare.calls[next.call], now.place)
   }
