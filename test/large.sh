@@ -122,3 +122,12 @@ test "$(printf %s "$letters" | tr -d ' ' | wc -c)" -eq 158
 # Tracing a lead of a million changes again for each call would take minutes.
 awk 'BEGIN { for (at = 0; at < 1000000; at++) printf "x"; print "18" }' > long_lead
 expect_refusal "call 10000, ':1'" ring --file long_lead --call b=18 --positions '9999H :1'
+
+# Nor are a long lead's 27 covers looked for again at each call.
+covers=7890ETABCDFGHJKLMNPQRSUVWYZ
+awk -v covers=$covers 'BEGIN { for (at = 0; at < 200000; at++) print covers; print "16" covers }' > covered
+expect_refusal "call 10000, ':1'" ring --file covered --call b=16$covers --positions '9999H :1'
+
+# An option is found at the end of a long file.
+echo '-n 33' >> covered
+expect_refusal xN ring --file covered
