@@ -1,5 +1,9 @@
 # Notes
 
+## Open question
+Should every position's capital be refused as a call's letter, as `B` is? Only `B` was asked for. So
+if I define a call `w`, then `WH` is still that call at Home, though I may have meant `W H`.
+
 ## Rules that must always hold
 1. Every row has each bell exactly once.
 2. No bell moves more than one place from one row to the next.
@@ -40,7 +44,8 @@
   The spec's "final return" is the one with the calling done, so `bbbp` of Plain Bob Minor is false.
 - An inside place is never supplied, so `13` is refused on six bells. So are places out of order.
 - Notation that reads as an option, such as `--` for `xx` or `-h` for `xH`, has to follow a `--` on
-  the command line. Even there, a word that's exactly `-n` or `-p` is refused, but not in a `--call`.
+  the command line. Even there, a word that's exactly `-n` or `-p` is refused. In a `--call`, it's
+  notation.
 - A file's option and its value are its last two words, so a `--start` row there has no spaces in
   it. Any Unicode space or line break ends a word. A second option, or `--bells=6`, is read as
   notation, and so is refused.
