@@ -75,7 +75,8 @@ number of bells from six up. Grandsire and all Doubles go by the table.
 A call's letter goes before its position, and is `b` if it's left out. A count repeats a call or a
 group in brackets, so `2sH` is two of call `s` at Home. Groups nest, and either case will do,
 except that a capital `B` is refused as a call's letter: write `B W` for two calls, or `bW` for one.
-There can be 10,000 calls once the counts are written out.
+Only `B` is refused in this way, so if you define a call `w`, then `WH` is that call at Home. There
+can be 10,000 calls once the counts are written out.
 
 Each call goes in the next lead that brings it up. After the last, plain leads run to a course end,
 which is a lead end with the observation bell in the place that it opened in. Then the positions
@@ -136,8 +137,7 @@ The exit code is 0 for a true touch or recovered notation, 1 for a false touch, 
 
 ## What's proved, and what's tested
 
-These are proved for any input, as long as the run finishes. The numbers are those of the rules in
-NOTES.md.
+These are proved for any input, as long as the run finishes.
 
 1. Every row has each bell exactly once.
 2. A change moves no bell more than one place.
@@ -187,7 +187,7 @@ NOTES.md.
     above, and they have the changes given there. They never count as a second definition. Wherever
     a letter that you've defined is rung, it's rung as you defined it.
 
-Rule 13, that a cover which no call moves doesn't change the calling, is proved a step at a time.
+That a cover which no call moves doesn't change the calling is proved a step at a time.
 With covers added to a lead that moves some bell, and to your calls:
 - the working bells, the default observation bell and the places of `H`, `W` and `M` are the same;
 - the known calls are the same, with the covers still;
@@ -217,9 +217,8 @@ a separate model that tries every option on 1 to 33 bells (src/model.tests):
 - that ringing comes to an end;
 - that the calls read from `--positions` have the letters, counts and positions that you wrote, and
   which texts are refused (src/positions.tests has a model of its own);
-- that the standard calls change nothing but `W` and `M` for a command that doesn't use them
-  (rule 12);
-- that those steps add up to rule 13 for the whole command, from the text that you give it;
+- that the standard calls change nothing but `W` and `M` for a command that doesn't use them;
+- that the steps about covers add up for the whole command, from the text that you give it;
 - the place that each position, such as `H` or `B`, stands for;
 - the lines of `--only courses`, and the spaces in `--only calling`;
 - the order of the bells' symbols;
