@@ -72,6 +72,36 @@ test "a path is printed a lead at a time" with scenarios {
   })
 }
 
+test "a path is printed as numbers, whatever the bell's symbol is" with scenarios {
+  path = """
+    11 12 12
+    12 11 10
+    10 9 8
+    8 7 6
+    6 5 4
+    4 3 2
+    2 1 1
+    1 2 3
+    3 4 5
+    5 6 7
+    7 8 9
+    9 10 11
+
+    """
+  with_tool(() => {
+    expect run_command("ring x1 -n 12 --path e --only path") == CommandResult { stdout: path }
+  })
+}
+
+test "short notation is rung on the fewest bells that it names" with scenarios {
+  short_bristol = "x5x4.5x5.36.4x4.5x4x1,1"
+  with_tool(() => {
+    expect run_command("ring {short_bristol} --only truth").stdout.lines().last()
+      == "False: 160 changes on 6 bells, with 50 repeats."
+    expect run_command("ring {short_bristol} -n 8") == run_command("ring {bristol}")
+  })
+}
+
 test "calls are rung, and marked where they begin" with scenarios {
   table_text = """
     0       123  . . 3
@@ -91,6 +121,13 @@ test "calls are rung, and marked where they begin" with scenarios {
       == CommandResult { exit_code: 1, stdout: table_text }
     expect run_command("ring 5.1.5.1.5,125 --call b=145 --calling pppb --only truth")
       == CommandResult { stdout: "True: 120 changes on 5 bells, and no row repeats.\n" }
+  })
+}
+
+test "a call may be made inside the lead, as in Stedman" with scenarios {
+  with_tool(() => {
+    expect run_command("ring 3.1.7.3.1.3,1 --call b=5@3 --calling b --only truth")
+      == CommandResult { stdout: "True: 84 changes on 7 bells, and no row repeats.\n" }
   })
 }
 
@@ -191,6 +228,19 @@ test "positions start again only after a course end" with scenarios {
   })
 }
 
+test "a calling can pass over a call's first chance, and positions can't" with scenarios {
+  with_tool(() => {
+    expect run_command("ring x18x18x18x18,12 --calling 'bpppppp ppppppb' --only courses")
+      == CommandResult {
+        exit_code: 1,
+        stdout: "15243678  W\n14523678  H\n13425678  W\n12345678  H\n",
+      }
+
+    expect run_command("ring x18x18x18x18,12 --positions 'W H' --only truth")
+      == CommandResult { stdout: "True: 224 changes on 8 bells, and no row repeats.\n" }
+  })
+}
+
 test "positions are those of the observation bell, and not of the path's" with scenarios {
   options = "--positions '( Sb st ) :4' --observe 5 --path 2 --only courses"
   with_tool(() => {
@@ -254,6 +304,15 @@ test "a missing space after B doesn't drop that call" with scenarios {
     expect run_command("ring {method} --positions BW --only truth") == refuses(
       "--positions: 'BW' begins with a capital B. Use a space after it for Before, or a small b for a bob"
     )
+  })
+}
+
+test "any capital but B may be a call's letter" with scenarios {
+  with_tool(() => {
+    expect run_command("ring x18x18x18x18,12 --call w=16 --positions WH --only courses")
+      == CommandResult {
+        stdout: "14263578  wH\n16452378  wH\n15634278  wH\n13526478  wH\n12345678  wH\n",
+      }
   })
 }
 
@@ -379,6 +438,14 @@ test "a cover isn't the observation bell, and isn't counted for Home" with scena
   })
 }
 
+test "the observation bell is the highest working one, whichever bell covers" with scenarios {
+  with_tool(() => {
+    expect run_command(
+      "ring 5.1.5.1.5,125 --start 263451 --call b=145 --positions 3H --only courses"
+    ) == CommandResult { stdout: "264531  H\n265341  H\n263451  H\n" }
+  })
+}
+
 test "a cover doesn't give a method the standard calls" with scenarios {
   with_tool(() => {
     expect run_command("ring 3,1.7.1.7.1.7.1 -n 8 --calling ppb")
@@ -467,6 +534,13 @@ test "ring takes its notation from a file or standard input" with scenarios {
     calls = "--call b=3.1 --call s=3.123 --calling pbpbps"
     expect run_command("ring --file grandsire.txt {calls} --only truth")
       == CommandResult { stdout: "True: 120 changes on 5 bells, and no row repeats.\n" }
+  })
+}
+
+test "a line break inside a change splits it in two" with scenarios {
+  with_tool(() => {
+    expect run_command("ring --file -", input: "x16x16x1\n6,12\n")
+      == run_command("ring x16x16x1.6,12")
   })
 }
 
@@ -634,6 +708,8 @@ test "compress reads a file, and says what's wrong with it" with scenarios {
     expect run_command("compress missing") == refuses("\"missing\": no such file or folder")
     expect run_command("compress -", input: "123\n312")
       == refuses("line 2: bell 3 moves more than one place")
+    expect run_command("compress", input: "1234\n2143\n4213\n")
+      == refuses("line 3: bell 4 moves more than one place")
     expect run_command("compress", input: "123")
       == refuses("it takes at least two rows to make a change")
     expect run_command("compress", input: "123\n\n122") == refuses("line 3: bell 2 is there twice")
@@ -643,6 +719,16 @@ test "compress reads a file, and says what's wrong with it" with scenarios {
     expect run_command("compress", input: "12\n21\n12\n21") == CommandResult {
       stdout: "x\n",
       stderr: "bells: note: the opening row returns on line 3, so ring would stop there\n",
+    }
+  })
+}
+
+test "compress counts blank lines when it says where the opening row returns" with scenarios {
+  with_tool(() => {
+    write_file("rows.txt", "4321\n3412\n\n4321\n4231\n")
+    expect run_command("compress rows.txt") == CommandResult {
+      stdout: "xx14 --start 4321\n",
+      stderr: "bells: note: the opening row returns on line 4, so ring would stop there\n",
     }
   })
 }

@@ -29,6 +29,7 @@ expect_text out x16x16x16,12
 
 if [ -w /dev/full ]; then
   expect_exit 3 sh -c '"$PROGRAM" ring x16 > /dev/full'
+  expect_exit 101 sh -c '"$PROGRAM" --help > /dev/full'
 fi
 
 expect_exit 2 "$PROGRAM" ring x18 --bells 6
