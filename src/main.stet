@@ -2,7 +2,7 @@
 import cli
 import io
 import system
-import unicode
+import ./bad_input { BadInput }
 import ./changes { Change, Place, Stage }
 import ./compositions { Call, Composition }
 import ./courses
@@ -13,6 +13,7 @@ import ./placing
 import ./positions
 import ./recovery
 import ./report
+import ./ring_options { Options }
 import ./rows { Bell, Row }
 import ./standard_calls
 import ./touches
@@ -20,56 +21,28 @@ import ./truth
 
 // Expands change ringing's place notation into rows, and compresses rows into notation.
 type Command =
-  | ring(notation: cli.AnyText?, Ring)  // ring notation such as x16x16x16,12 until it comes round
+  // ring notation such as x16x16x16,12 until it comes round
+  | ring(notation: cli.AnyText?, Options)
   // recover notation from a row on each line of a file or standard input
   | compress(file: cli.FileOrDash?)
 
-data Ring {
-  file: cli.FileOrDash?,      // read the notation from this file
-  bells: Stage?,              // how many bells, if not the fewest that the notation needs
-  start: Text?,               // the opening row, if not rounds
-  calls: List<(Text, Text)>,  // define a call for the lead end, as b=14, or for change 3, as b=14@3
-  calling: Text?,             // a letter for each lead, with p for plain, as ppb. It repeats
-  positions: Text?,           // where each call leaves the observation bell, as '3(W H W) sH'
-  observe: Text?,             // the observation bell, if not the highest numbered working bell
-  path: Text?,                // the bell to follow, if not the highest numbered
-  only: Part?,                // print just one part
-}
-
-type Part = rows | path | truth | calling | courses
-
 Command is cli.Cli
-
-Ring is cli.Cli {
-  file as "--file FILE",
-  bells as "-n --bells N",
-  start as "--start ROW",
-  calls as "--call LETTER=NOTATION",
-  calling as "--calling LETTERS",
-  positions as "--positions TEXT",
-  observe as "--observe BELL",
-  path as "-p --path BELL",
-  only as "--only"
-}
 
 const byte_order_mark = "\u{feff}"
 const max_argument_bytes = 131_071  // This is Linux's limit.
 
-// What the user gave can't be used.
-type BadInput { message: Text }
-
-spec fn Ring.opens_with(self, row: Row, fewest_bells: Stage) -> Bool {
-  if @start is some(start) {
-    row.is_read_from(start) and (@bells is none or @bells == row.stage())
+spec fn is_opening_row(row: Row, options: Options, fewest_bells: Stage) -> Bool {
+  if options.start is some(start) {
+    row.is_read_from(start) and (options.bells is none or options.bells == row.stage())
   } else {
-    row.stage() == (@bells else fewest_bells) and row.is_rounds()
+    row.stage() == (options.bells else fewest_bells) and row.is_rounds()
   }
 }
 
-fn opening_row(options: Ring, fewest_bells: Stage) -> Row {
-  claim if succeeds { options.opens_with(result, fewest_bells) }
+fn opening_row(options: Options, fewest_bells: Stage) -> Row {
+  claim if succeeds { is_opening_row(result, options, fewest_bells) }
   claim if fails {
-    every row: Row { not options.opens_with(row, fewest_bells) }
+    every row: Row { not is_opening_row(row, options, fewest_bells) }
   }
 
   start = options.start else return Row.rounds(options.bells else fewest_bells)
@@ -84,22 +57,23 @@ fn opening_row(options: Ring, fewest_bells: Stage) -> Row {
 }
 
 // The calls are those of --call, in order, and then the standard ones that those leave.
-spec fn Ring.knows(self, calls: [Call], lead: [Change], stage: Int) -> Bool {
-  standard_calls.follow_own(calls, @calls.size, lead)
-    and every at, given in @calls { calls[at].is_defined_by(given.0, given.1, lead.size, stage) }
+spec fn are_known(calls: [Call], options: Options, lead: [Change], stage: Int) -> Bool {
+  standard_calls.follow_own(calls, options.calls.size, lead) and every at, given in options.calls {
+    calls[at].is_defined_by(given.0, given.1, lead.size, stage)
+  }
 }
 
 // The calling is the one that --positions asks for.
-spec fn Ring.places_calls(
-  self,
-  text: Str,
+spec fn follows_positions(
   composition: Composition,
+  text: Str,
+  options: Options,
   stage: Int,
   home: Int,
 ) -> Bool {
   back = positions.Back.of(composition.lead)
   any calls: List<Call> {
-    @knows(calls, composition.lead, stage)
+    are_known(calls, options, composition.lead, stage)
       and positions.parse(text, calls) returns wanted
       and placing.Plan { lead: composition.lead, calls, wanted, back, home }.is_followed_by(
         composition
@@ -109,27 +83,27 @@ spec fn Ring.places_calls(
 
 // Each lead has the known call that --calling names for it, or else the one that --positions puts
 // there, for an observation bell that opens in the place `home`.
-spec fn Ring.calls_for(self, composition: Composition, stage: Int, home: Int) -> Bool {
-  if @positions is some(text) {
-    return @calling is none and @places_calls(text, composition, stage, home)
+spec fn is_asked_for(composition: Composition, options: Options, stage: Int, home: Int) -> Bool {
+  if options.positions is some(text) {
+    return options.calling is none and follows_positions(composition, text, options, stage, home)
   }
 
-  letters = @calling else return @calls.is_empty() and composition.is_plain_course()
+  letters = options.calling else return options.calls.is_empty() and composition.is_plain_course()
   composition.follows(letters) and any calls: List<Call> {
-    @knows(calls, composition.lead, stage) and every called in composition.calling {
+    are_known(calls, options, composition.lead, stage) and every called in composition.calling {
       if called is some(call) { calls.has(call) }
     }
   }
 }
 
-fn compose(options: Ring, lead: [Change], stage: Stage, home: Place) -> Composition {
+fn compose(options: Options, lead: [Change], stage: Stage, home: Place) -> Composition {
   claim if succeeds {
-    result.lead == lead and options.calls_for(result, stage, home)
+    result.lead == lead and is_asked_for(result, options, stage, home)
   }
 
   // Both readers are given all of the known calls, so neither refuses a standard one.
-  claim before Composition.called(_, offered, _) { options.knows(offered, lead, stage) }
-  claim before positions.parse(_, offered) { options.knows(offered, lead, stage) }
+  claim before Composition.called(_, offered, _) { are_known(offered, options, lead, stage) }
+  claim before positions.parse(_, offered) { are_known(offered, options, lead, stage) }
 
   // Wherever a letter that --call defines is rung, it's rung as it was defined.
   claim if succeeds {
@@ -185,17 +159,17 @@ fn compose(options: Ring, lead: [Change], stage: Stage, home: Place) -> Composit
   }
 }
 
-spec fn is_followed(bell: Int, name: Text?, stage: Int) -> Bool {
+spec fn is_named(bell: Int, name: Text?, stage: Int) -> Bool {
   given = name else return bell == stage - 1
   given.bytes == signed_decimal(bell + 1)
     or (given.size == 1 and changes.place_named(given[0]) is some(place) and place == bell)
 }
 
 // Takes a bell's number, such as 11, or its symbol, such as E.
-fn followed_bell(option: Str, name: Text?, stage: Stage) -> Bell {
-  claim if succeeds { result < stage and is_followed(result, name, stage) }
+fn named_bell(option: Str, name: Text?, stage: Stage) -> Bell {
+  claim if succeeds { result < stage and is_named(result, name, stage) }
   claim if fails {
-    every bell in 0..stage { not is_followed(bell, name, stage) }
+    every bell in 0..stage { not is_named(bell, name, stage) }
   }
 
   given = name else return Bell(stage - 1)
@@ -212,7 +186,7 @@ fn followed_bell(option: Str, name: Text?, stage: Stage) -> Bell {
 
 spec fn is_observed(bell: Int, name: Text?, opening: Row, lead: [Change]) -> Bool {
   if name is none { return covers.is_highest_working(bell, opening, lead) }
-  is_followed(bell, name, opening.stage())
+  is_named(bell, name, opening.stage())
 }
 
 fn observed_bell(name: Text?, opening: Row, lead: [Change]) -> Bell {
@@ -226,7 +200,7 @@ fn observed_bell(name: Text?, opening: Row, lead: [Change]) -> Bell {
   }
 
   if name is none { return covers.highest_working_bell(opening, lead) }
-  followed_bell("--observe", name, opening.stage())
+  named_bell("--observe", name, opening.stage())
 }
 
 // Reads all of a file or standard input, apart from a byte-order mark.
@@ -249,73 +223,13 @@ fn read_text(file: cli.FileOrDash?, if_not_utf8: Str) -> Text {
   text.trim_prefix(byte_order_mark)
 }
 
-fn given_twice(name: Str) -> BadInput {
-  BadInput { message: "{name} was given twice, in the file and on the command line" }
-}
-
-spec fn Ring.can_add(self, contents: notation_file.Contents) -> Bool {
-  (contents.start is none or @start is none)
-    and if contents.bells is some(number) {
-      @bells is none and parsed_int(number) is some(count) and 1 <= count <= changes.max_bells
-    } else {
-      true
-    }
-}
-
-// An option in a file counts as if it were on the command line.
-fn Ring.with_option_from(self, contents: notation_file.Contents) -> Ring {
-  claim succeeds == @can_add(contents)
-  claim if succeeds {
-    identical(result, Ring { ..self, bells: result.bells, start: result.start })
-      and (if contents.bells is some(number) {
-        result.bells is some(count) and parsed_int(number) == count
-      } else {
-        result.bells == @bells
-      })
-      and (if contents.start is some(row) {
-        result.start is some(start) and start == row
-      } else {
-        result.start == @start
-      })
-  }
-
-  var options = copy self
-  if contents.bells is some(number) {
-    if @bells is not none { fail given_twice("--bells") }
-    count = number.to_int() else fail BadInput { message: "--bells has to be an integer" }
-    options.bells = Stage.of(count)
-      else fail BadInput { message: "--bells must be 1 to {changes.max_bells}" }
-  }
-
-  if contents.start is some(row) {
-    if @start is not none { fail given_twice("--start") }
-    options.start = row
-  }
-
-  options
-}
-
-// As - is x, and N and P are places, these two options would otherwise be rung.
-fn check_for_options(text: Str) {
-  claim if fails { text.contains("-n") or text.contains("-p") }
-
-  for option in ["-n", "-p"] {
-    // Searching first saves splitting a long file into words.
-    if text.contains(option) and unicode.words(text).has(option) {
-      fail BadInput {
-        message: "notation: '{option}' is an option. If you meant it as notation, write xN for -n, or xP for -p",
-      }
-    }
-  }
-}
-
 // What compress prints, read as a file, asks for the lead and the opening row that it recovered.
 pub proof fn printed_notation_is_rung(
   file: Str,
   arguments: [u8],
   lead: [Change],
   opening: Row,
-  options: Ring,
+  options: Options,
 ) {
   require file.bytes == arguments + "\n", recovery.asks_for(arguments, lead, opening)
   require options.bells is none, options.start is none
@@ -324,17 +238,17 @@ pub proof fn printed_notation_is_rung(
 
   claim not file.starts_with(byte_order_mark)
   claim options.can_add(contents)
-  claim check_for_options(contents.notation) succeeds
+  claim ring_options.refuse_short_options(contents.notation) succeeds
   claim notation.stands_for(contents.notation, lead, opening.stage())
   claim if options.with_option_from(contents) returns both
       and notation.parse(contents.notation) returns written {
-    both.opens_with(opening, written.fewest_bells())
+    is_opening_row(opening, both, written.fewest_bells())
   }
 
   notation_file.reads_line(file, arguments)
 }
 
-fn ring_command(argument: cli.AnyText?, options: Ring) -> u8 {
+fn ring_command(argument: cli.AnyText?, options: Options) -> u8 {
   // Nothing is read unless --file asks for it, and there's no notation argument.
   claim never uses files except [read_text]
   claim never uses Stdin except [read_text]
@@ -361,7 +275,7 @@ fn ring_command(argument: cli.AnyText?, options: Ring) -> u8 {
   claim if fails {
     (argument is none) == (options.file is none)
       or read_text failed _
-      or Ring.with_option_from failed _
+      or Options.with_option_from failed _
       or ring failed _
   }
 
@@ -378,15 +292,15 @@ fn ring_command(argument: cli.AnyText?, options: Ring) -> u8 {
 }
 
 // Returns the exit code, which is 0 for a true touch and 1 for a false one.
-fn ring(text: Str, options: Ring) -> u8 {
+fn ring(text: Str, options: Options) -> u8 {
   // Only one touch is rung, and it's the one that was asked for.
   claim touches.ring.calls.size <= 1
   claim before touches.ring(first, asked) {
     notation.parse(text) returns written
-      and options.opens_with(first, written.fewest_bells())
+      and is_opening_row(first, options, written.fewest_bells())
       and notation.stands_for(text, asked.lead, first.stage())
       and observed_bell(options.observe, first, asked.lead) returns observed
-      and options.calls_for(asked, first.stage(), first.place_of(observed))
+      and is_asked_for(asked, options, first.stage(), first.place_of(observed))
   }
 
   // It reads nothing itself.
@@ -395,19 +309,19 @@ fn ring(text: Str, options: Ring) -> u8 {
 
   // It refuses nothing that its readers accept.
   claim if fails BadInput(_) {
-    check_for_options failed _
+    ring_options.refuse_short_options failed _
       or notation.parse failed _
       or opening_row failed _
       or notation.Notation.expand failed _
       or observed_bell failed _
       or compose failed _
-      or followed_bell failed _
+      or named_bell failed _
   }
 
   // The bell that's followed is the one that was asked for.
-  claim before report.print_path(rung, _, bell) { is_followed(bell, options.path, rung[0].stage()) }
+  claim before report.print_path(rung, _, bell) { is_named(bell, options.path, rung[0].stage()) }
   claim before report.print_table(rung, _, _, bell) {
-    is_followed(bell, options.path, rung[0].stage())
+    is_named(bell, options.path, rung[0].stage())
   }
 
   // Courses are those of the touch that was rung, and of the observation bell.
@@ -451,13 +365,13 @@ fn ring(text: Str, options: Ring) -> u8 {
       and io.printed() == report.repeat_lines(rung, repeats) + report.verdict(rung, repeats) + "\n"
   }
 
-  check_for_options(text)
+  ring_options.refuse_short_options(text)
   method = notation.parse(text) catch e { fail BadInput { message: "notation: {e}" } }
   opening = opening_row(options, method.fewest_bells())
   lead = method.expand(opening.stage()) catch e { fail BadInput { message: "notation: {e}" } }
   observed = observed_bell(options.observe, opening, lead)
   composition = compose(options, lead, opening.stage(), opening.place_of(observed))
-  bell = followed_bell("--path", options.path, opening.stage())
+  bell = named_bell("--path", options.path, opening.stage())
 
   rung = touches.ring(opening, composition)
   repeats = truth.find_repeats(rung)
