@@ -3,19 +3,16 @@ import cli
 import io
 import system
 import ./bad_input { BadInput }
-import ./changes { Change, Place, Stage }
-import ./compositions { Call, Composition }
+import ./changes { Change }
+import ./choices
+import ./composing
 import ./courses
-import ./covers
 import ./notation
 import ./notation_file
-import ./placing
-import ./positions
 import ./recovery
 import ./report
 import ./ring_options { Options }
-import ./rows { Bell, Row }
-import ./standard_calls
+import ./rows { Row }
 import ./touches
 import ./truth
 
@@ -30,178 +27,6 @@ Command is cli.Cli
 
 const byte_order_mark = "\u{feff}"
 const max_argument_bytes = 131_071  // This is Linux's limit.
-
-spec fn is_opening_row(row: Row, options: Options, fewest_bells: Stage) -> Bool {
-  if options.start is some(start) {
-    row.is_read_from(start) and (options.bells is none or options.bells == row.stage())
-  } else {
-    row.stage() == (options.bells else fewest_bells) and row.is_rounds()
-  }
-}
-
-fn opening_row(options: Options, fewest_bells: Stage) -> Row {
-  claim if succeeds { is_opening_row(result, options, fewest_bells) }
-  claim if fails {
-    every row: Row { not is_opening_row(row, options, fewest_bells) }
-  }
-
-  start = options.start else return Row.rounds(options.bells else fewest_bells)
-  row = Row.parse(start) catch e { fail BadInput { message: "--start: {e}" } }
-  if options.bells is some(stage) and stage != row.stage() {
-    fail BadInput {
-      message: "--start has {row.stage().with_noun("bell", "bells")}, but --bells is {stage}",
-    }
-  }
-
-  row
-}
-
-// The calls are those of --call, in order, and then the standard ones that those leave.
-spec fn are_known(calls: [Call], options: Options, lead: [Change], stage: Int) -> Bool {
-  standard_calls.follow_own(calls, options.calls.size, lead) and every at, given in options.calls {
-    calls[at].is_defined_by(given.0, given.1, lead.size, stage)
-  }
-}
-
-// The calling is the one that --positions asks for.
-spec fn follows_positions(
-  composition: Composition,
-  text: Str,
-  options: Options,
-  stage: Int,
-  home: Int,
-) -> Bool {
-  back = positions.Back.of(composition.lead)
-  any calls: List<Call> {
-    are_known(calls, options, composition.lead, stage)
-      and positions.parse(text, calls) returns wanted
-      and placing.Plan { lead: composition.lead, calls, wanted, back, home }.is_followed_by(
-        composition
-      )
-  }
-}
-
-// Each lead has the known call that --calling names for it, or else the one that --positions puts
-// there, for an observation bell that opens in the place `home`.
-spec fn is_asked_for(composition: Composition, options: Options, stage: Int, home: Int) -> Bool {
-  if options.positions is some(text) {
-    return options.calling is none and follows_positions(composition, text, options, stage, home)
-  }
-
-  letters = options.calling else return options.calls.is_empty() and composition.is_plain_course()
-  composition.follows(letters) and any calls: List<Call> {
-    are_known(calls, options, composition.lead, stage) and every called in composition.calling {
-      if called is some(call) { calls.has(call) }
-    }
-  }
-}
-
-fn compose(options: Options, lead: [Change], stage: Stage, home: Place) -> Composition {
-  claim if succeeds {
-    result.lead == lead and is_asked_for(result, options, stage, home)
-  }
-
-  // Both readers are given all of the known calls, so neither refuses a standard one.
-  claim before Composition.called(_, offered, _) { are_known(offered, options, lead, stage) }
-  claim before positions.parse(_, offered) { are_known(offered, options, lead, stage) }
-
-  // Wherever a letter that --call defines is rung, it's rung as it was defined.
-  claim if succeeds {
-    every called in result.calling {
-      every given in options.calls {
-        if called is some(call) and given.0.lower_ascii().chars.remaining() == [call.name] {
-          call.is_defined_by(given.0, given.1, lead.size, stage)
-        }
-      }
-    }
-  }
-
-  claim if fails {
-    Call.parse failed _
-      or Composition.called failed _
-      or compositions.check_names failed _
-      or positions.parse failed _
-      or placing.compose failed _
-      or (options.calling is none and options.positions is none and options.calls.size > 0)
-      or (options.calling is not none and options.positions is not none)
-  }
-
-  var own = List<Call>()
-  for done, (name, definition) in options.calls {
-    invariant own.size == done and every at, call in own {
-      call.is_defined_by(options.calls[at].0, options.calls[at].1, lead.size, stage)
-    }
-
-    own.push(Call.parse(name, definition, lead.size, stage) catch e {
-      fail BadInput { message: "--call {name}: {e}" }
-    })
-  }
-
-  // --calling has the standard calls too, so that it can ring what --only calling prints.
-  calls = standard_calls.added_to(own, lead)
-  match (options.calling, options.positions) {
-    (some(letters), none) => Composition.called(lead, calls, letters) catch e {
-      fail BadInput { message: "--calling: {e}" }
-    }
-    (none, some(text)) => {
-      compositions.check_names(calls)
-      placing.compose(lead, calls, positions.parse(text, calls), positions.Back.of(lead), home)
-    } catch e {
-      fail BadInput { message: "--positions: {e}" }
-    }
-    (some(_), some(_)) => fail BadInput {
-      message: "ring takes --calling or --positions, but not both",
-    }
-    (none, none) if own.is_empty() => Composition.plain_course(lead)
-    (none, none) => fail BadInput {
-      message: "--call needs --calling or --positions, to say which leads have the call",
-    }
-  }
-}
-
-spec fn is_named(bell: Int, name: Text?, stage: Int) -> Bool {
-  given = name else return bell == stage - 1
-  given.bytes == signed_decimal(bell + 1)
-    or (given.size == 1 and changes.place_named(given[0]) is some(place) and place == bell)
-}
-
-// Takes a bell's number, such as 11, or its symbol, such as E.
-fn named_bell(option: Str, name: Text?, stage: Stage) -> Bell {
-  claim if succeeds { result < stage and is_named(result, name, stage) }
-  claim if fails {
-    every bell in 0..stage { not is_named(bell, name, stage) }
-  }
-
-  given = name else return Bell(stage - 1)
-  for bell in 0..stage {
-    if given == "{bell + 1}" or given.upper_ascii() == changes.symbols[bell..bell + 1] {
-      return Bell(bell)
-    }
-  }
-
-  fail BadInput {
-    message: "{option}: there's no bell '{given}' on {stage.with_noun("bell", "bells")}",
-  }
-}
-
-spec fn is_observed(bell: Int, name: Text?, opening: Row, lead: [Change]) -> Bool {
-  if name is none { return covers.is_highest_working(bell, opening, lead) }
-  is_named(bell, name, opening.stage())
-}
-
-fn observed_bell(name: Text?, opening: Row, lead: [Change]) -> Bell {
-  claim if succeeds {
-    result < opening.stage() and is_observed(result, name, opening, lead)
-  }
-
-  claim if fails {
-    name is not none
-      and every bell in 0..opening.stage() { not is_observed(bell, name, opening, lead) }
-  }
-
-  if name is none { return covers.highest_working_bell(opening, lead) }
-  named_bell("--observe", name, opening.stage())
-}
 
 // Reads all of a file or standard input, apart from a byte-order mark.
 fn read_text(file: cli.FileOrDash?, if_not_utf8: Str) -> Text {
@@ -242,7 +67,7 @@ pub proof fn printed_notation_is_rung(
   claim notation.stands_for(contents.notation, lead, opening.stage())
   claim if options.with_option_from(contents) returns both
       and notation.parse(contents.notation) returns written {
-    is_opening_row(opening, both, written.fewest_bells())
+    choices.is_opening_row(opening, both, written.fewest_bells())
   }
 
   notation_file.reads_line(file, arguments)
@@ -297,10 +122,10 @@ fn ring(text: Str, options: Options) -> u8 {
   claim touches.ring.calls.size <= 1
   claim before touches.ring(first, asked) {
     notation.parse(text) returns written
-      and is_opening_row(first, options, written.fewest_bells())
+      and choices.is_opening_row(first, options, written.fewest_bells())
       and notation.stands_for(text, asked.lead, first.stage())
-      and observed_bell(options.observe, first, asked.lead) returns observed
-      and is_asked_for(asked, options, first.stage(), first.place_of(observed))
+      and choices.observed_bell(options.observe, first, asked.lead) returns observed
+      and composing.is_asked_for(asked, options, first.stage(), first.place_of(observed))
   }
 
   // It reads nothing itself.
@@ -311,24 +136,27 @@ fn ring(text: Str, options: Options) -> u8 {
   claim if fails BadInput(_) {
     ring_options.refuse_short_options failed _
       or notation.parse failed _
-      or opening_row failed _
+      or choices.opening_row failed _
       or notation.Notation.expand failed _
-      or observed_bell failed _
-      or compose failed _
-      or named_bell failed _
+      or choices.observed_bell failed _
+      or composing.compose failed _
+      or choices.named_bell failed _
   }
 
   // The bell that's followed is the one that was asked for.
-  claim before report.print_path(rung, _, bell) { is_named(bell, options.path, rung[0].stage()) }
+  claim before report.print_path(rung, _, bell) {
+    choices.is_named(bell, options.path, rung[0].stage())
+  }
+
   claim before report.print_table(rung, _, _, bell) {
-    is_named(bell, options.path, rung[0].stage())
+    choices.is_named(bell, options.path, rung[0].stage())
   }
 
   // Courses are those of the touch that was rung, and of the observation bell.
   claim before courses.print_courses(rung, asked, bell, _) {
     last touches.ring(_, asked) returned all
       and rung == all
-      and is_observed(bell, options.observe, rung[0], asked.lead)
+      and choices.is_observed(bell, options.observe, rung[0], asked.lead)
   }
 
   claim if succeeds and options.only is some(:calling) {
@@ -338,7 +166,7 @@ fn ring(text: Str, options: Options) -> u8 {
   claim before courses.calling(rung, asked, bell) {
     last touches.ring(_, asked) returned all
       and rung == all
-      and is_observed(bell, options.observe, rung[0], asked.lead)
+      and choices.is_observed(bell, options.observe, rung[0], asked.lead)
   }
 
   claim if succeeds {
@@ -367,11 +195,11 @@ fn ring(text: Str, options: Options) -> u8 {
 
   ring_options.refuse_short_options(text)
   method = notation.parse(text) catch e { fail BadInput { message: "notation: {e}" } }
-  opening = opening_row(options, method.fewest_bells())
+  opening = choices.opening_row(options, method.fewest_bells())
   lead = method.expand(opening.stage()) catch e { fail BadInput { message: "notation: {e}" } }
-  observed = observed_bell(options.observe, opening, lead)
-  composition = compose(options, lead, opening.stage(), opening.place_of(observed))
-  bell = named_bell("--path", options.path, opening.stage())
+  observed = choices.observed_bell(options.observe, opening, lead)
+  composition = composing.compose(options, lead, opening.stage(), opening.place_of(observed))
+  bell = choices.named_bell("--path", options.path, opening.stage())
 
   rung = touches.ring(opening, composition)
   repeats = truth.find_repeats(rung)
