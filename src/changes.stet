@@ -58,6 +58,18 @@ pub spec fn is_paired(moves: [Move]) -> Bool {
   }
 }
 
+// All of these changes are on this many bells.
+pub spec fn are_on(stage: Int, rung: [Change]) -> Bool {
+  every change in rung { change.moves.size == stage }
+}
+
+// Tests `are_on` at run time. Claims use that one, which has no limit on a list's size.
+pub fn have_stage(rung: [Change], stage: Int) -> Bool {
+  claim result == are_on(stage, rung)
+
+  rung.all(change => change.moves.size == stage)
+}
+
 pub fn Change.from_moves(take moves: List<Move>) -> Change {
   proved require 1 <= moves.size <= max_bells, is_paired(moves)
   claim result.moves == old moves

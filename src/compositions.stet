@@ -1,6 +1,7 @@
 // A composition says which change comes when: one lead is rung over and over, and a calling says
 // which leads have a call.
 import ./changes { Change, Stage }
+import ./leads
 import ./notation { NotationError }
 
 // A call's changes are rung in place of as many of the lead's, from the position `from`.
@@ -11,15 +12,13 @@ pub data Call { name: Char, from: Size, changes: List<Change> }
 // runs out. A touch has to begin its first `needed_leads`, but may come round in any plain leads
 // after those.
 pub data Composition { lead: List<Change>, calling: List<Call?>, needed_leads: Size }
-  where lead.size > 0,
+  where leads.can_ring(lead, none),
     0 < needed_leads <= calling.size,
     calling[needed_leads..].all(called => called is none),
-    lead.all(change => change.moves.size == lead[0].moves.size),
     calling.all(called => if called is some(call) { call.fits(lead) } else { true })
 
 pub fn Call.fits(self, lead: [Change]) -> Bool {
-  @from <= lead.size - @changes.size
-    and @changes.all(change => change.moves.size == lead[0].moves.size)
+  @from <= lead.size - @changes.size and changes.have_stage(@changes, lead[0].moves.size)
 }
 
 pub spec fn Composition.is_plain_course(self) -> Bool { @calling is [none] }
@@ -38,24 +37,20 @@ pub fn Composition.change(self, rung: Size) -> read Change {
 
   claim result.moves.size == @stage()
 
-  // A call changes nothing outside its own lead, or its own part of that lead.
+  // A call changes nothing outside its own lead, or its own part of that lead. This restates
+  // `leads.change_rung` on purpose, as a check on it.
   claim match @calling[rung / @lead.size % @calling.size] {
     some(call) if call.from <= position < call.from + call.changes.size =>
       result == call.changes[position - call.from]
     else => result == @lead[position]
   }
 
-  in_lead = rung % @lead.size
-  if @call_in_lead(rung) is some(call) and call.changes.get(in_lead - call.from) is some(change) {
-    return change
-  }
-
-  @lead[in_lead]
+  leads.change_at(@lead, @calling[@current_lead(rung)], rung % @lead.size)
 }
 
 // Returns the name of the call, if any, that begins after `rung` changes.
 pub fn Composition.call_made(self, rung: Size) -> Char? {
-  call = try @call_in_lead(rung)
+  call = try @calling[@current_lead(rung)]
   if call.from == rung % @lead.size { call.name } else { none }
 }
 
@@ -66,9 +61,8 @@ pub fn Composition.call_begun(self, number: Size, length: Size) -> read Call? {
   if number * @lead.size + call.from < length { call } else { none }
 }
 
-fn Composition.call_in_lead(self, rung: Size) -> read Call? {
-  @calling[rung / @lead.size % @calling.size]
-}
+// Returns the index in the calling of the lead that's being rung after `rung` changes.
+fn Composition.current_lead(self, rung: Size) -> Size { rung / @lead.size % @calling.size }
 
 // After this many changes, every needed lead has begun, and so has every call.
 pub spec fn Composition.is_called_by(self, rung: Int) -> Bool {

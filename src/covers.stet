@@ -105,8 +105,8 @@ pub spec fn have_same_calling(composition: Composition, bare: Composition) -> Bo
 pub spec fn is_covered_lead(lead: [Change], bare: [Change]) -> Bool {
   are_covered(lead, bare)
     and bare.size > 0
-    and notation.are_on(bare[0].moves.size, bare)
-    and notation.are_on(lead[0].moves.size, lead)
+    and changes.are_on(bare[0].moves.size, bare)
+    and changes.are_on(lead[0].moves.size, lead)
     and any place in 0..bare[0].moves.size { is_moved(place, bare) }
 }
 

@@ -5,7 +5,7 @@ import ./compositions { Call }
 // The lead and its call are on the same bells, and the call is inside the lead.
 pub fn can_ring(lead: [Change], called: Call?) -> Bool {
   lead.size > 0
-    and lead.all(change => change.moves.size == lead[0].moves.size)
+    and changes.have_stage(lead, lead[0].moves.size)
     and if called is some(call) { call.fits(lead) } else { true }
 }
 
@@ -19,7 +19,7 @@ pub spec fn change_rung(lead: [Change], called: Call?, at: Int) -> Change {
   }
 }
 
-fn change_at(lead: [Change], called: Call?, at: Size) -> read Change {
+pub fn change_at(lead: [Change], called: Call?, at: Size) -> read Change {
   require at < lead.size
   claim result == change_rung(lead, called, at)
 

@@ -1,5 +1,5 @@
 // Place notation, such as x16x16x16,12.
-import ./changes { Change, Place, Stage, symbols }
+import ./changes { Change, Place, Stage, are_on, symbols }
 
 part proofs/notation
 
@@ -267,10 +267,6 @@ pub fn Notation.fewest_bells(self) -> Stage {
 
   // At the most bells, there's no symbol left for one more.
   if has_cross and stage < changes.max_bells { stage.round_up(2) } else { stage }
-}
-
-pub spec fn are_on(stage: Int, rung: [Change]) -> Bool {
-  every change in rung { change.moves.size == stage }
 }
 
 // Writes a lead, with a comma if it's two mirrored sections.

@@ -180,7 +180,7 @@ pub proof fn rows_follow_plan(plan: Plan, composition: Composition, opening: Row
 spec fn Plan.is_covered(self, bare: Plan) -> Bool {
   covers.is_covered_lead(@lead, bare.lead)
     and covers.are_covered_calls(@calls, bare.calls)
-    and (every call in bare.calls { notation.are_on(bare.lead[0].moves.size, call.changes) })
+    and (every call in bare.calls { changes.are_on(bare.lead[0].moves.size, call.changes) })
     and @wanted == bare.wanted
     and @back == bare.back
     and @home == bare.home

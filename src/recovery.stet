@@ -166,7 +166,7 @@ spec fn can_be_rung(written: [WrittenRow]) -> Bool {
 // Returns the shortest lead that makes the rows when it's rung a whole number of times.
 fn find_lead(written: [WrittenRow]) -> List<Change> {
   require written.size >= 2
-  claim if succeeds { notation.are_on(written[0].row.stage(), result) }
+  claim if succeeds { changes.are_on(written[0].row.stage(), result) }
 
   // Ringing the lead over and over takes each row to the next.
   claim if succeeds {
@@ -200,7 +200,7 @@ fn find_changes(written: [WrittenRow]) -> List<Change> {
     }
   }
 
-  claim if succeeds { notation.are_on(written[0].row.stage(), result) }
+  claim if succeeds { changes.are_on(written[0].row.stage(), result) }
   claim succeeds == can_be_rung(written)
 
   var rung = List<Change>()
@@ -229,7 +229,7 @@ fn repeats_every(size: Size, rung: [Change]) -> Bool {
 
 // Adds an option if the notation alone would open with some other row.
 fn ring_arguments(lead: [Change], opening: Row) -> Text {
-  proved require lead.size > 0, notation.are_on(opening.stage(), lead)
+  proved require lead.size > 0, changes.are_on(opening.stage(), lead)
   claim asks_for(result, lead, opening)
 
   text = notation.write(lead)
