@@ -22,11 +22,19 @@ pub spec fn is_space(code: Int) -> Bool {
   u32.of(code) is some(number) and Char.of(number) is some(symbol) and symbol.is_space()
 }
 
+// The code points of a text, apart from its spaces.
+pub spec fn without_spaces(text: [u8]) -> [Int] {
+  utf8_chars(text).filter(code => not is_space(code))
+}
+
 // No two places share a symbol, and none has one that notation uses for something else.
 pub proof fn symbol_names_its_place(place: Place) {
   claim place_named(symbols[place]) == place
   claim symbols[place] is '0'..='9' | 'A'..='W' | 'Y' | 'Z'
 }
+
+// Returns the symbol of a place, or of a bell.
+pub fn symbol_of(number: Place) -> Char { Char(symbols[number]) }
 
 // Returns the position of a symbol, in either case, among `symbols`.
 pub fn read_symbol(symbol: Char) -> Place? {

@@ -46,9 +46,7 @@ pub spec fn is_asked_for(
 
   letters = options.calling else return options.calls.is_empty() and composition.is_plain_course()
   composition.follows(letters) and any calls: List<Call> {
-    are_known(calls, options, composition.lead, stage) and every called in composition.calling {
-      if called is some(call) { calls.has(call) }
-    }
+    are_known(calls, options, composition.lead, stage) and composition.uses_only(calls)
   }
 }
 

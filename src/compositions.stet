@@ -174,6 +174,13 @@ spec fn is_named(called: Call?, letter: Char) -> Bool {
   if letter == 'p' { called is none } else { called?.name == letter }
 }
 
+// Every call in the calling is one of these.
+pub spec fn Composition.uses_only(self, calls: [Call]) -> Bool {
+  every called in @calling {
+    if called is some(call) { calls.has(call) }
+  }
+}
+
 pub spec fn have_different_names(calls: [Call]) -> Bool {
   every later in 0..calls.size {
     every earlier in 0..later { calls[earlier].name != calls[later].name }
@@ -202,12 +209,7 @@ pub fn Composition.called(lead: [Change], calls: [Call], letters: Str) -> Compos
   spec named = lead_letters(letters)
 
   claim if succeeds { result.lead == lead and result.follows(letters) }
-  claim if succeeds {
-    every called in result.calling {
-      if called is some(call) { calls.has(call) }
-    }
-  }
-
+  claim if succeeds { result.uses_only(calls) }
   claim succeeds == is_calling(letters, calls)
 
   check_names(calls)

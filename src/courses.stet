@@ -34,8 +34,8 @@ pub fn calling(rung: [Row], composition: Composition, observed: Bell) -> Text {
   (length, lead_size) = (rung.size - 1, composition.lead.size)
   var letters = ""
   for number in 0..length.ceil_div(lead_size) {
-    invariant is_lower_case(letters) and without_spaces(letters).size == number
-    invariant every done, letter in without_spaces(letters) {
+    invariant is_lower_case(letters) and letters_in(letters).size == number
+    invariant every done, letter in letters_in(letters) {
       letter == letter_of(composition, done, length)
     }
 
@@ -55,10 +55,7 @@ pub proof fn calling_rings_the_same_rows(
   observed: Bell,
 ) {
   require composition.stage() == opening.stage(), observed < opening.stage()
-  require compositions.have_different_names(calls)
-  require every called in composition.calling {
-    if called is some(call) { calls.has(call) }
-  }
+  require compositions.have_different_names(calls), composition.uses_only(calls)
 
   claim if touches.ring(opening, composition) returns rung
       and calling(rung, composition, observed) returns letters {

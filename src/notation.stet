@@ -40,7 +40,7 @@ pub NotationError is Shown {
   }
 }
 
-fn spell(places: [Place]) -> Text { places.map(place => "{Char(symbols[place])}").join("") }
+fn spell(places: [Place]) -> Text { places.map(place => "{changes.symbol_of(place)}").join("") }
 
 // The changes that are complete, and the places that have been read since the last of them.
 spec data Reading { written: List<Written>, places: List<Place> }

@@ -1,5 +1,5 @@
 // A file of notation, which may end with --bells N or --start ROW, as compress prints them.
-import ./changes
+import ./changes { without_spaces }
 
 part proofs/notation_file
 
@@ -15,10 +15,6 @@ spec fn Run.fills(self, text: [u8]) -> Bool {
 }
 
 spec fn Run.ends(self, text: [u8]) -> Bool { utf8_chars(text).last() is some(code) and @has(code) }
-
-spec fn without_spaces(text: [u8]) -> [Int] {
-  utf8_chars(text).filter(code => not changes.is_space(code))
-}
 
 spec fn option_codes(name: [u8], value: Str?) -> [Int] {
   if value is some(given) { utf8_chars(name) + utf8_chars(given) } else { [] }

@@ -1,5 +1,5 @@
 // Recovers notation from written rows.
-import ./changes { Change, symbols }
+import ./changes { Change }
 import ./compositions { Composition }
 import ./notation
 import ./notation_file
@@ -24,7 +24,7 @@ pub RecoveryError is Shown {
       :bad_row(line, reason) => "line {line}: {reason}"
       :wrong_size(line, size, expected) =>
         "line {line}: this row has {size.with_noun("bell", "bells")}, but the first has {expected}"
-      :jump(line, bell) => "line {line}: bell {Char(symbols[bell])} moves more than one place"
+      :jump(line, bell) => "line {line}: bell {changes.symbol_of(bell)} moves more than one place"
     }
   }
 }

@@ -1,5 +1,5 @@
 // What the ring command prints.
-import ./changes { symbols }
+import ./changes
 import ./compositions { Composition }
 import ./rows { Bell, Row }
 import ./truth { Repeat }
@@ -36,7 +36,7 @@ pub fn print_table<E>(
 
 // Shows one bell in a row, with a dot for each of the others.
 fn draw_place(row: Row, bell: Bell) -> Text {
-  row.bells.map(each => if each == bell { "{Char(symbols[bell])}" } else { "." }).join(" ")
+  row.bells.map(each => if each == bell { "{changes.symbol_of(bell)}" } else { "." }).join(" ")
 }
 
 // Prints the places that the bell rings in, with a line for each lead. Each line begins with the

@@ -1,5 +1,5 @@
 // A row is the order in which the bells ring once each.
-import ./changes { Change, Move, Place, Stage, max_bells, symbols }
+import ./changes { Change, Move, Place, Stage, max_bells, symbols, without_spaces }
 
 part proofs/rows
 
@@ -43,14 +43,10 @@ pub RowError is Shown {
     match self {
       :empty => "a row needs at least one bell"
       :unknown_symbol(symbol) => "'{symbol}' isn't a bell"
-      :repeated(bell) => "bell {Char(symbols[bell])} is there twice"
-      :missing(bell) => "bell {Char(symbols[bell])} is missing"
+      :repeated(bell) => "bell {changes.symbol_of(bell)} is there twice"
+      :missing(bell) => "bell {changes.symbol_of(bell)} is missing"
     }
   }
-}
-
-spec fn without_spaces(text: [u8]) -> [Int] {
-  utf8_chars(text).filter(code => not changes.is_space(code))
 }
 
 spec fn names_bell(code: Int, bell: Bell) -> Bool {

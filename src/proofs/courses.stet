@@ -5,20 +5,21 @@ spec fn is_lower_case(text: [u8]) -> Bool {
   every byte in text { byte is 'a'..='z' | ' ' }
 }
 
-spec fn without_spaces(text: [u8]) -> [Char] {
+// The letters of a text that `is_lower_case`, where each byte is a character.
+spec fn letters_in(text: [u8]) -> [Char] {
   text.filter(byte => byte != ' ').map(byte => Char(byte))
 }
 
 proof fn letters_read_back(text: Str) {
   require is_lower_case(text)
-  claim compositions.lead_letters(text) == without_spaces(text)
+  claim compositions.lead_letters(text) == letters_in(text)
 
   decodes_to_bytes(text)
 }
 
 proof fn decodes_to_bytes(text: Str) {
   require is_lower_case(text)
-  claim text.chars.remaining().filter(letter => not letter.is_space()) == without_spaces(text)
+  claim text.chars.remaining().filter(letter => not letter.is_space()) == letters_in(text)
   decreases text.size
 
   if text.size > 0 { decodes_to_bytes(text[1..]) }
@@ -27,12 +28,8 @@ proof fn decodes_to_bytes(text: Str) {
 proof fn letters_are_accepted(composition: Composition, calls: [Call], letters: Str, length: Int) {
   spec named = compositions.lead_letters(letters)
 
-  require length > 0,
-    are_letters_of(named, composition, length),
-    compositions.have_different_names(calls)
-  require every called in composition.calling {
-    if called is some(call) { calls.has(call) }
-  }
+  require length > 0, are_letters_of(named, composition, length)
+  require compositions.have_different_names(calls), composition.uses_only(calls)
 
   claim compositions.is_calling(letters, calls)
 }
@@ -59,14 +56,7 @@ proof fn has_calls_begun(
   length: Int,
 ) {
   require compositions.have_different_names(calls)
-  require every called in composition.calling {
-    if called is some(call) { calls.has(call) }
-  }
-
-  require every called in again.calling {
-    if called is some(call) { calls.has(call) }
-  }
-
+  require composition.uses_only(calls), again.uses_only(calls)
   require are_letters_of(compositions.lead_letters(letters), composition, length)
   require again.lead == composition.lead, again.follows(letters)
   claim is_written_out(again, composition, length)
