@@ -22,7 +22,7 @@ spec fn follows_positions(
   stage: Int,
   home: Int,
 ) -> Bool {
-  back = positions.Back.of(composition.lead)
+  back = positions.BackPlaces.of(composition.lead)
   any calls: List<Call> {
     are_known(calls, options, composition.lead, stage)
       and positions.parse(text, calls) returns wanted
@@ -92,14 +92,20 @@ pub fn compose(options: Options, lead: [Change], stage: Stage, home: Place) -> C
   }
 
   // --calling has the standard calls too, so that it can ring what --only calling prints.
-  calls = standard_calls.added_to(own, lead)
+  calls = standard_calls.known_calls(own, lead)
   match (options.calling, options.positions) {
     (some(letters), none) => Composition.called(lead, calls, letters) catch e {
       fail BadInput { message: "--calling: {e}" }
     }
     (none, some(text)) => {
       compositions.check_names(calls)
-      placing.compose(lead, calls, positions.parse(text, calls), positions.Back.of(lead), home)
+      placing.compose(
+        lead,
+        calls,
+        positions.parse(text, calls),
+        positions.BackPlaces.of(lead),
+        home,
+      )
     } catch e {
       fail BadInput { message: "--positions: {e}" }
     }

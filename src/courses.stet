@@ -85,7 +85,7 @@ pub fn print_courses<E>(
   print: fn(Str) fails E,
 ) {
   (length, lead) = (rung.size - 1, composition.lead)
-  back = positions.Back.of(lead)
+  back = positions.BackPlaces.of(lead)
   var calls = List<Text>()
   for number in 0..length.ceil_div(lead.size) {
     start = number * lead.size

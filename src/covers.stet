@@ -67,7 +67,7 @@ pub spec fn is_covered(change: Change, bare: Change) -> Bool {
 }
 
 // Returns the change on this many bells, with the ones that are added still.
-pub fn added_to(change: Change, stage: Stage) -> Change {
+pub fn with_covers(change: Change, stage: Stage) -> Change {
   require change.moves.size <= stage
   claim result.moves.size == stage and is_covered(result, change)
 

@@ -4,7 +4,7 @@ import ./compositions { Call, Composition }
 import ./covers
 import ./leads
 import ./notation
-import ./positions { Back, Wanted }
+import ./positions { BackPlaces, Wanted }
 import ./rows { Bell, Row }
 import ./touches
 
@@ -23,7 +23,7 @@ pub Unreachable is Shown {
 }
 
 // Some calls to place. The observation bell opens in its `home` place.
-pub spec data Plan { lead: [Change], calls: [Call], wanted: [Wanted], back: Back, home: Int }
+pub spec data Plan { lead: [Change], calls: [Call], wanted: [Wanted], back: BackPlaces, home: Int }
 
 // At a lead end, the observation bell is in this place, and this many calls have been made.
 pub spec data Progress { place: Int, made: Int }
@@ -73,7 +73,7 @@ pub fn compose(
   lead: [Change],
   calls: [Call],
   wanted: [Wanted],
-  back: Back,
+  back: BackPlaces,
   home: Place,
 ) -> Composition {
   spec plan = Plan { lead, calls, wanted, back, home }

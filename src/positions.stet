@@ -22,15 +22,16 @@ pub type Position = named(Named) | numbered(Size)
 // A call with no letter is this one.
 const bob: Char = 'b'
 
-// The places of a method's H, W and M, counted from 1.
-pub type Back { home: Int, wrong: Int, middle: Int }
+// The places of H, W and M, which are the last three of a method's working bells. They're counted
+// from 1.
+pub type BackPlaces { home: Int, wrong: Int, middle: Int }
 
 // These go by the plain lead, whichever calls are rung.
-pub fn Back.of(lead: [Change]) -> Back {
+pub fn BackPlaces.of(lead: [Change]) -> BackPlaces {
   spec n = covers.working(lead)
 
   claim result.home == n
-  claim if n % 2 == 1 and standard_calls.suit(lead) {
+  claim if n % 2 == 1 and standard_calls.has_standard_calls(lead) {
     result.wrong == n - 2 and result.middle == n - 1
   } else {
     result.wrong == n - 1 and result.middle == n - 2
@@ -38,15 +39,15 @@ pub fn Back.of(lead: [Change]) -> Back {
 
   home = covers.count_working(lead)
   if home % 2 == 1 and standard_calls.exist_in(lead) {
-    Back { home, wrong: home - 2, middle: home - 1 }
+    BackPlaces { home, wrong: home - 2, middle: home - 1 }
   } else {
-    Back { home, wrong: home - 1, middle: home - 2 }
+    BackPlaces { home, wrong: home - 1, middle: home - 2 }
   }
 }
 
 pub proof fn covers_keep_back(lead: [Change], bare: [Change]) {
   require covers.is_covered_lead(lead, bare)
-  claim Back.of(lead) == Back.of(bare)
+  claim BackPlaces.of(lead) == BackPlaces.of(bare)
 
   // Only the working bells and the standard calls decide these places.
   covers.keep_working_bells(lead, bare)
@@ -55,7 +56,7 @@ pub proof fn covers_keep_back(lead: [Change], bare: [Change]) {
 
 // Returns the place, counted from 1, at the end of a lead with this last change. There may be no
 // such place.
-pub fn Position.number(self, back: Back, last_change: Change) -> Int {
+pub fn Position.number(self, back: BackPlaces, last_change: Change) -> Int {
   match self {
     :named(:home) => back.home
     :named(:wrong) => back.wrong
@@ -70,7 +71,7 @@ pub fn Position.number(self, back: Back, last_change: Change) -> Int {
 }
 
 // Writes a call that leaves the observation bell in this place, after this last change.
-pub fn write(name: Char, place: Place, back: Back, last_change: Change) -> Text {
+pub fn write(name: Char, place: Place, back: BackPlaces, last_change: Change) -> Text {
   prefix = if name == bob { "" } else { "{name}" }
   named = Named.all.first_where(each => Position.named(each).number(back, last_change) == place + 1)
     else return "{prefix}:{place + 1}"

@@ -2,7 +2,7 @@ import ./notation
 
 // Names each place in turn, for a call with this last change. Plain hunt moves every bell.
 fn names(call: Char, last_change: Str, stage: changes.Stage, method: Str = "x1") -> Text {
-  back = Back.of(notation.parse(method).expand(stage))
+  back = BackPlaces.of(notation.parse(method).expand(stage))
   change = notation.parse(last_change).expand(stage)[0]
   List.filled_by(stage, place => write(call, Place(place), back, change)).join(" ")
 }

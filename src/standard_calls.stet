@@ -22,8 +22,7 @@ spec fn is_usual(last: Change, n: Int) -> Bool {
     }
 }
 
-// The method has the standard calls.
-pub spec fn suit(lead: [Change]) -> Bool {
+pub spec fn has_standard_calls(lead: [Change]) -> Bool {
   lead.last() is some(last) and is_usual(last, covers.working(lead))
 }
 
@@ -34,13 +33,16 @@ spec fn makes(change: Change, places: [Place], n: Int, stage: Int) -> Bool {
   }
 }
 
-// The call is b=14 or s=1234, in place of the last change of a lead that they suit.
+// The call is b=14 or s=1234, in place of the last change of a lead that has them.
 spec fn is_standard(call: Call, lead: [Change]) -> Bool {
-  suit(lead) and call.from == lead.size - 1 and call.changes is [change] and match call.name {
-    'b' => makes(change, [0, 3], covers.working(lead), lead[0].moves.size)
-    's' => makes(change, [0, 1, 2, 3], covers.working(lead), lead[0].moves.size)
-    else => false
-  }
+  has_standard_calls(lead)
+    and call.from == lead.size - 1
+    and call.changes is [change]
+    and match call.name {
+      'b' => makes(change, [0, 3], covers.working(lead), lead[0].moves.size)
+      's' => makes(change, [0, 1, 2, 3], covers.working(lead), lead[0].moves.size)
+      else => false
+    }
 }
 
 // The first `own` calls are the ringer's. The rest are the method's standard calls, apart from any
@@ -51,7 +53,7 @@ pub spec fn follow_own(calls: [Call], own: Int, lead: [Change]) -> Bool {
       is_standard(calls[at], lead)
         and every earlier in 0..at { calls[earlier].name != calls[at].name }
     })
-    and if suit(lead) {
+    and if has_standard_calls(lead) {
       calls.any(call => call.name == 'b') and calls.any(call => call.name == 's')
     } else {
       true
@@ -60,7 +62,7 @@ pub spec fn follow_own(calls: [Call], own: Int, lead: [Change]) -> Bool {
 
 // Returns the ringer's own calls, and then each of the method's standard calls whose letter is
 // still free.
-pub fn added_to(own: [Call], lead: [Change]) -> List<Call> {
+pub fn known_calls(own: [Call], lead: [Change]) -> List<Call> {
   require leads.can_ring(lead, none)
   claim follow_own(result, own.size, lead) and result[..own.size] == own
 
@@ -77,22 +79,22 @@ pub fn added_to(own: [Call], lead: [Change]) -> List<Call> {
 // With covers added, a method has the same calls, and they keep the covers still.
 pub proof fn covers_keep_calls(own: [Call], lead: [Change], bare_own: [Call], bare: [Change]) {
   require covers.is_covered_lead(lead, bare), covers.are_covered_calls(own, bare_own)
-  claim suit(lead) == suit(bare)
-  claim covers.are_covered_calls(added_to(own, lead), added_to(bare_own, bare))
+  claim has_standard_calls(lead) == has_standard_calls(bare)
+  claim covers.are_covered_calls(known_calls(own, lead), known_calls(bare_own, bare))
 
   covers.keep_working_bells(lead, bare)
 }
 
 pub fn exist_in(lead: [Change]) -> Bool {
   require leads.can_ring(lead, none)
-  claim result == suit(lead)
+  claim result == has_standard_calls(lead)
 
-  bob_and_single(lead) is not none
+  is_usual_lead_end(lead[lead.size - 1], covers.count_working(lead))
 }
 
 fn bob_and_single(lead: [Change]) -> (Call, Call)? {
   require leads.can_ring(lead, none)
-  claim (result is not none) == suit(lead)
+  claim (result is not none) == has_standard_calls(lead)
   claim if result is some((bob, single)) {
     bob.name == 'b' and is_standard(bob, lead) and single.name == 's' and is_standard(single, lead)
   }
@@ -139,5 +141,5 @@ fn change_making(places: [Place], working: Stage, stage: Stage) -> Change {
     panic("the bells between these places can pair")
   }
 
-  covers.added_to(change, stage)
+  covers.with_covers(change, stage)
 }

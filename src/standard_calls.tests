@@ -4,7 +4,7 @@ import ./notation
 fn known(method: Str, stage: Stage, definitions: [(Str, Str)] = []) -> Text {
   lead = notation.parse(method).expand(stage)
   own = definitions.map(((name, text)) => Call.parse(name, text, lead.size, stage))
-  added_to(own, lead)
+  known_calls(own, lead)
     .map(call => "{call.name}={notation.write(call.changes)}@{call.from + 1}")
     .join(" ")
 }
@@ -41,7 +41,7 @@ test "the last change has to keep just the usual places still" {
       continue
     }
 
-    expect added_to([], lead).size == if usual.has("{lead[1]}") { 2 } else { 0 }
+    expect known_calls([], lead).size == if usual.has("{lead[1]}") { 2 } else { 0 }
   }
 }
 
