@@ -1,12 +1,10 @@
 // The covers are the bells that open behind the last place that the plain lead moves. The others
-// are the working bells.
+// are the working bells. proofs/adding_covers.stet shows that covers don't change the calling.
 import ./changes { Change, Stage }
-import ./compositions { Call, Composition }
 import ./leads
-import ./notation
 import ./rows { Bell, Row }
 
-spec fn is_moved(place: Int, lead: [Change]) -> Bool {
+pub spec fn is_moved(place: Int, lead: [Change]) -> Bool {
   any change in lead {
     0 <= place < change.moves.size and change.moves[place] is not :stay
   }
@@ -72,59 +70,4 @@ pub fn with_covers(change: Change, stage: Stage) -> Change {
   claim result.moves.size == stage and is_covered(result, change)
 
   Change.from_moves(List.filled_by(stage, place => change.moves.get(place) else :stay))
-}
-
-pub spec fn are_covered(rung: [Change], bare: [Change]) -> Bool {
-  rung.size == bare.size and every at, change in rung { is_covered(change, bare[at]) }
-}
-
-spec fn is_covered_call(call: Call, bare: Call) -> Bool {
-  call.name == bare.name and call.from == bare.from and are_covered(call.changes, bare.changes)
-}
-
-pub spec fn are_covered_calls(calls: [Call], bare: [Call]) -> Bool {
-  calls.size == bare.size and every at, call in calls { is_covered_call(call, bare[at]) }
-}
-
-// Both leads are plain, or they have the same call, but for the covers.
-pub spec fn is_called_alike(called: Call?, bare: Call?) -> Bool {
-  if called is some(call) {
-    bare is some(other) and is_covered_call(call, other)
-  } else {
-    bare is none
-  }
-}
-
-pub spec fn have_same_calling(composition: Composition, bare: Composition) -> Bool {
-  composition.needed_leads == bare.needed_leads
-    and composition.calling.size == bare.calling.size
-    and every at, called in composition.calling { is_called_alike(called, bare.calling[at]) }
-}
-
-// The lead is the bare one with covers added. That has to move a bell, or they wouldn't be covers.
-pub spec fn is_covered_lead(lead: [Change], bare: [Change]) -> Bool {
-  are_covered(lead, bare)
-    and bare.size > 0
-    and changes.are_on(bare[0].moves.size, bare)
-    and changes.are_on(lead[0].moves.size, lead)
-    and any place in 0..bare[0].moves.size { is_moved(place, bare) }
-}
-
-pub proof fn keep_working_bells(lead: [Change], bare: [Change]) {
-  require is_covered_lead(lead, bare)
-  claim working(lead) == working(bare) and 2 <= working(bare) <= bare[0].moves.size
-}
-
-pub proof fn keep_observation_bell(
-  opening: Row,
-  lead: [Change],
-  bare_opening: Row,
-  bare: [Change],
-) {
-  require is_covered_lead(lead, bare)
-  require opening.stage() == lead[0].moves.size, bare_opening.stage() == bare[0].moves.size
-  require opening.bells[..bare_opening.stage()] == bare_opening.bells
-  claim highest_working_bell(opening, lead) == highest_working_bell(bare_opening, bare)
-
-  keep_working_bells(lead, bare)
 }

@@ -1,9 +1,7 @@
 // Finds the lead for each call that's given by its position.
 import ./changes { Change, Place }
 import ./compositions { Call, Composition }
-import ./covers
 import ./leads
-import ./notation
 import ./positions { BackPlaces, Wanted }
 import ./rows { Bell, Row }
 import ./touches
@@ -173,41 +171,6 @@ pub proof fn rows_follow_plan(plan: Plan, composition: Composition, opening: Row
     } by {
       lead_begins_as_planned(plan, composition, rung, observed, number)
     }
-  }
-}
-
-// The plan is the bare one, with covers added to its lead and its calls.
-spec fn Plan.is_covered(self, bare: Plan) -> Bool {
-  covers.is_covered_lead(@lead, bare.lead)
-    and covers.are_covered_calls(@calls, bare.calls)
-    and (every call in bare.calls { changes.are_on(bare.lead[0].moves.size, call.changes) })
-    and @wanted == bare.wanted
-    and @back == bare.back
-    and @home == bare.home
-}
-
-// Covers change neither whether positions can be placed, nor the leads that their calls go in.
-pub proof fn covers_move_no_call(
-  plan: Plan,
-  bare: Plan,
-  composition: Composition,
-  other: Composition,
-) {
-  require plan.is_covered(bare)
-  claim every rung: Leads { plan.after(rung.count) == bare.after(rung.count) }
-  claim if plan.is_followed_by(composition) and bare.is_followed_by(other) {
-    covers.have_same_calling(composition, other)
-  }
-
-  prove every rung: Leads { plan.after(rung.count) == bare.after(rung.count) } by {
-    same_progress(plan, bare, rung.count)
-  }
-
-  prove every count in 0..=max(composition.calling.size, other.calling.size) {
-    plan.after(count) == bare.after(count)
-      and covers.is_called_alike(plan.call_due(plan.after(count)), bare.call_due(bare.after(count)))
-  } by {
-    same_call_due(plan, bare, plan.after(count))
   }
 }
 

@@ -45,15 +45,6 @@ pub fn BackPlaces.of(lead: [Change]) -> BackPlaces {
   }
 }
 
-pub proof fn covers_keep_back(lead: [Change], bare: [Change]) {
-  require covers.is_covered_lead(lead, bare)
-  claim BackPlaces.of(lead) == BackPlaces.of(bare)
-
-  // Only the working bells and the standard calls decide these places.
-  covers.keep_working_bells(lead, bare)
-  standard_calls.covers_keep_calls([], lead, [], bare)
-}
-
 // Returns the place, counted from 1, at the end of a lead with this last change. There may be no
 // such place.
 pub fn Position.number(self, back: BackPlaces, last_change: Change) -> Int {

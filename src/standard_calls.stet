@@ -76,15 +76,6 @@ pub fn known_calls(own: [Call], lead: [Change]) -> List<Call> {
   calls
 }
 
-// With covers added, a method has the same calls, and they keep the covers still.
-pub proof fn covers_keep_calls(own: [Call], lead: [Change], bare_own: [Call], bare: [Change]) {
-  require covers.is_covered_lead(lead, bare), covers.are_covered_calls(own, bare_own)
-  claim has_standard_calls(lead) == has_standard_calls(bare)
-  claim covers.are_covered_calls(known_calls(own, lead), known_calls(bare_own, bare))
-
-  covers.keep_working_bells(lead, bare)
-}
-
 pub fn exist_in(lead: [Change]) -> Bool {
   require leads.can_ring(lead, none)
   claim result == has_standard_calls(lead)

@@ -1,6 +1,5 @@
 // A touch is a piece of ringing that ends with the row that it opened with.
 import ./compositions { Composition }
-import ./covers
 import ./leads
 import ./rows { Bell, Row }
 
@@ -44,30 +43,5 @@ pub fn ring(opening: Row, composition: Composition) -> List<Row> {
     done = rung.size - 1
     rung.push(rung[done].after(composition.change(done)))
     if done + 1 >= fewest_changes and rung[done + 1] == opening { return rung }
-  }
-}
-
-// With covers added, a touch comes round after as many changes, so it has as many of its calls.
-pub proof fn covers_keep_length(
-  opening: Row,
-  composition: Composition,
-  bare_opening: Row,
-  bare: Composition,
-) {
-  require covers.are_covered(composition.lead, bare.lead),
-    covers.have_same_calling(composition, bare)
-  require composition.stage() == opening.stage(), bare.stage() == bare_opening.stage()
-  require opening.bells[..bare.stage()] == bare_opening.bells
-  claim if ring(opening, composition) returns rung and ring(bare_opening, bare) returns other {
-    rung.size == other.size
-  }
-
-  if ring(opening, composition) returns rung and ring(bare_opening, bare) returns other {
-    last = min(rung.size, other.size) - 1
-    covers_stay_behind(rung, composition, other, bare, last)
-
-    // So where either touch ends, the other has come round too, with its calling done.
-    prove (rung[last] == opening) == (other[last] == bare_opening)
-    prove composition.fewest_changes() == bare.fewest_changes()
   }
 }

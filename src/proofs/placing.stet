@@ -112,47 +112,3 @@ proof fn lead_begins_as_planned(
     prove rung[number * lead_size].place_of(observed) == plan.after(in_part + 1).place
   }
 }
-
-proof fn same_place_after(
-  lead: [Change],
-  called: Call?,
-  bare: [Change],
-  other: Call?,
-  start: Int,
-  rung: Int,
-) {
-  require covers.are_covered(lead, bare), covers.is_called_alike(called, other)
-  claim leads.place_after(lead, called, start, rung) == leads.place_after(bare, other, start, rung)
-  decreases rung
-
-  if rung > 0 { same_place_after(lead, called, bare, other, start, rung - 1) }
-}
-
-proof fn same_lead_end(lead: [Change], called: Call?, bare: [Change], other: Call?, start: Int) {
-  require covers.are_covered(lead, bare), covers.is_called_alike(called, other)
-  claim leads.lead_end(lead, called, start) == leads.lead_end(bare, other, start)
-
-  same_place_after(lead, called, bare, other, start, lead.size)
-}
-
-proof fn same_call_due(plan: Plan, bare: Plan, now: Progress) {
-  require plan.is_covered(bare)
-  claim covers.is_called_alike(plan.call_due(now), bare.call_due(now))
-
-  if plan.wanted.get(now.made) is some(next) and next.call < plan.calls.size {
-    same_lead_end(plan.lead, plan.calls[next.call], bare.lead, bare.calls[next.call], now.place)
-  }
-}
-
-proof fn same_progress(plan: Plan, bare: Plan, count: Int) {
-  require plan.is_covered(bare)
-  claim plan.after(count) == bare.after(count)
-  decreases count
-
-  if count > 0 {
-    before = bare.after(count - 1)
-    same_progress(plan, bare, count - 1)
-    same_call_due(plan, bare, before)
-    same_lead_end(plan.lead, plan.call_due(before), bare.lead, bare.call_due(before), before.place)
-  }
-}

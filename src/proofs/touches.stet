@@ -54,29 +54,3 @@ proof fn bell_moves(row: Row, change: changes.Change, next: Row, bell: Bell) {
   require bell < row.bells.size, change.moves.size == row.bells.size, next == row.after(change)
   claim next.place_of(bell) == row.place_of(bell) + change.moves[row.place_of(bell)].step
 }
-
-proof fn covers_stay_behind(
-  rung: [Row],
-  composition: Composition,
-  other: [Row],
-  bare: Composition,
-  at: Int,
-) {
-  spec n = bare.stage()
-
-  require covers.are_covered(composition.lead, bare.lead),
-    covers.have_same_calling(composition, bare)
-  require follows(rung, composition), follows(other, bare), 0 <= at < min(rung.size, other.size)
-  require rung[0].bells[..n] == other[0].bells
-
-  claim every place, bell in rung[at].bells {
-    bell == if place < n { other[at].bells[place] } else { rung[0].bells[place] }
-  }
-
-  decreases at
-
-  if at > 0 {
-    covers_stay_behind(rung, composition, other, bare, at - 1)
-    prove covers.is_covered(composition.change(at - 1), bare.change(at - 1))
-  }
-}
