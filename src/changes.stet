@@ -127,6 +127,7 @@ pub fn Change.from_places(named: [Place], stage: Stage) -> Change {
     not named.has(place) and named.any(next => next == place + 1)
   }
 
+  // The next three claims restate `stays` on purpose, as a check on it.
   // Every named place stays, and the only others that can are the first and the last.
   claim if succeeds {
     every place in 0..stage {

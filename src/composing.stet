@@ -59,7 +59,8 @@ pub fn compose(options: Options, lead: [Change], stage: Stage, home: Place) -> C
   claim before Composition.called(_, offered, _) { are_known(offered, options, lead, stage) }
   claim before positions.parse(_, offered) { are_known(offered, options, lead, stage) }
 
-  // Wherever a letter that --call defines is rung, it's rung as it was defined.
+  // Wherever a letter that --call defines is rung, it's rung as it was defined. This restates
+  // part of `is_asked_for` on purpose, as a check on it.
   claim if succeeds {
     every called in result.calling {
       every given in options.calls {

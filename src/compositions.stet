@@ -134,7 +134,6 @@ pub spec fn Call.is_defined_by(
 // Reads a definition such as 3.1, which replaces the last changes of a lead, or 567@3, which
 // replaces them from the third.
 pub fn Call.parse(name: Str, definition: Str, lead_size: Size, stage: Stage) -> Call {
-  claim if succeeds { result.from + result.changes.size <= lead_size }
   claim if succeeds { result.is_defined_by(name, definition, lead_size, stage) }
   claim succeeds
     == (is_call_name(name)

@@ -18,14 +18,8 @@ pub fn run(file: cli.FileOrDash?) {
     last recovery.recover returned found and io.printed() == found.arguments.bytes + "\n"
   }
 
-  // If it says nothing more, ring can be started with those arguments, and rings just the rows.
-  claim if succeeds {
-    last recovery.recover returned found
-      and (Log.line never called)
-        == (can_be_passed(found.arguments) and found.first_return is :last_row)
-  }
-
-  // Each note is written just when it applies.
+  // Each note is written just when it applies. So if there's none, ring can be started with those
+  // arguments, and rings just the rows.
   claim if succeeds {
     last recovery.recover returned found
       and Log.line.calls.map(call => call.args.s) == notes_on(found)

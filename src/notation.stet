@@ -218,6 +218,8 @@ fn fit(written: Written, stage: Stage) -> Change {
 fn mirrored(section: [Change]) -> List<Change> {
   require section.size > 0
   claim result == there_and_back(section)
+
+  // These restate `there_and_back` on purpose, as a check on it.
   claim result.size == 2 * section.size - 1
   claim every at, change in section {
     result[at] == change and result[result.size - 1 - at] == change

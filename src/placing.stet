@@ -82,7 +82,8 @@ pub fn compose(
   claim if succeeds { plan.is_followed_by(result) }
   claim terminates
 
-  // Whatever the positions are, no call is lost, added or moved past another.
+  // Whatever the positions are, no call is lost, added or moved past another. This restates part
+  // of `is_followed_by` on purpose, as a check on it.
   claim if succeeds {
     result.calling.filter_map(called => called) == wanted.map(next => calls[next.call])
   }

@@ -4,12 +4,13 @@ import io
 import ./bad_input { BadInput }
 import ./choices
 import ./composing
+import ./compositions { Composition }
 import ./courses
 import ./notation
 import ./notation_file
 import ./report
 import ./ring_options { Options }
-import ./rows { Row }
+import ./rows { Bell, Row }
 import ./streams { print_lines, read_text }
 import ./touches
 import ./truth
@@ -57,6 +58,13 @@ pub fn run(argument: cli.AnyText?, options: Options) -> u8 {
   }
 }
 
+// These are the rows and the composition of the touch that was rung, and its observation bell.
+spec fn is_as_rung(rung: [Row], composition: Composition, bell: Bell, options: Options) -> Bool {
+  last touches.ring(_, composition) returned all
+    and rung == all
+    and choices.is_observed(bell, options.observe, rung[0], composition.lead)
+}
+
 // Returns the exit code, which is 0 for a true touch and 1 for a false one.
 pub fn ring(text: Str, options: Options) -> u8 {
   // Only one touch is rung, and it's the one that was asked for.
@@ -93,21 +101,15 @@ pub fn ring(text: Str, options: Options) -> u8 {
     choices.is_named(bell, options.path, rung[0].stage())
   }
 
-  // Courses are those of the touch that was rung, and of the observation bell.
+  // Courses are those of the touch that was rung.
   claim before courses.print_courses(rung, asked, bell, _) {
-    last touches.ring(_, asked) returned all
-      and rung == all
-      and choices.is_observed(bell, options.observe, rung[0], asked.lead)
+    is_as_rung(rung, asked, bell, options)
   }
+
+  claim before courses.calling(rung, asked, bell) { is_as_rung(rung, asked, bell, options) }
 
   claim if succeeds and options.only is some(:calling) {
     last courses.calling returned letters and io.printed() == letters.bytes + "\n"
-  }
-
-  claim before courses.calling(rung, asked, bell) {
-    last touches.ring(_, asked) returned all
-      and rung == all
-      and choices.is_observed(bell, options.observe, rung[0], asked.lead)
   }
 
   claim if succeeds {

@@ -19,13 +19,14 @@ pub fn ring(opening: Row, composition: Composition) -> List<Row> {
   claim result.size > composition.fewest_changes()
   claim every at in composition.fewest_changes()..(result.size - 1) { result[at] != opening }
 
-  // The same, without relying on `fewest_changes`.
+  // The same is restated on purpose, without relying on `fewest_changes`.
   claim composition.is_called_by(result.size - 1)
   claim every at in 1..(result.size - 1) {
     if composition.is_called_by(at) { result[at] != opening }
   }
 
-  // Every call begins, though the touch may come round partway through the last.
+  // Every call begins, though the touch may come round partway through the last. This restates
+  // `is_called_by` on purpose, as a check on it.
   claim every lead, called in composition.calling {
     if called is some(call) { lead * composition.lead.size + call.from < result.size - 1 }
   }

@@ -29,14 +29,9 @@ pub fn find_repeats(rung: [Row]) -> List<Repeat> {
     }
   }
 
-  // Each one is real, so a true touch is never called false.
-  claim every repeat in result {
-    repeat.first < repeat.at < rung.size - 1 and rung[repeat.first] == rung[repeat.at]
-  }
-
   claim result.is_empty() == is_true(rung)
 
-  // Each is listed once, in order, against the first time that its row was rung.
+  // Each is real, and is listed once, in order, against the first time that its row was rung.
   claim every next in 1..result.size { result[next - 1].at < result[next].at }
   claim every repeat in result { repeat.names_first_ringing(rung) }
 
