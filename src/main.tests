@@ -1,17 +1,15 @@
 // These tests run the real main on a simulated machine.
 import server/scenarios { CommandResult, run_command, start_command, write_file }
 import ./changes
-
-fn with_tool(scene: fn()) { scenarios.run(main, autostart: false, scene) }
-
-// The result of a run that prints these rows, which are given with spaces between them.
-fn prints_rows(rows: Str) -> CommandResult {
-  CommandResult { stdout: rows.replace(" ", "\n") + "\n" }
+import ./methods {
+  bristol_major, cambridge_major, grandsire_doubles, grandsire_triples, plain_bob_doubles,
+  plain_bob_major, plain_bob_minor, plain_bob_triples, stedman_triples,
 }
+import ./tool { prints_rows, refuses, with_tool }
 
-fn refuses(message: Str) -> CommandResult {
-  CommandResult { exit_code: 2, stderr: "bells: {message}\n" }
-}
+// These are the same as the standard calls. A test that gives them tries the ringer's own
+// definitions, and one that leaves them out tries the standard calls.
+const own_calls = "--call b=14 --call s=1234"
 
 test "ring prints rows until the opening one returns" with scenarios {
   with_tool(() => {
@@ -33,7 +31,7 @@ test "notation that reads as an option goes after --" with scenarios {
 
 test "ring gives a verdict, and exits with 1 if it's false" with scenarios {
   with_tool(() => {
-    expect run_command("ring x16x16x16,12 --only truth")
+    expect run_command("ring {plain_bob_minor} --only truth")
       == CommandResult { stdout: "True: 60 changes on 6 bells, and no row repeats.\n" }
     expect run_command("ring x.14.14.x --only truth") == CommandResult {
       exit_code: 1,
@@ -99,7 +97,7 @@ test "short notation is rung on the fewest bells that it names" with scenarios {
   with_tool(() => {
     expect run_command("ring {short_bristol} --only truth").stdout.lines().last()
       == "False: 160 changes on 6 bells, with 50 repeats."
-    expect run_command("ring {short_bristol} -n 8") == run_command("ring {bristol}")
+    expect run_command("ring {short_bristol} -n 8") == run_command("ring {bristol_major}")
   })
 }
 
@@ -120,22 +118,23 @@ test "calls are rung, and marked where they begin" with scenarios {
   with_tool(() => {
     expect run_command("ring 3.1 --call s=123@1 --calling ps")
       == CommandResult { exit_code: 1, stdout: table_text }
-    expect run_command("ring 5.1.5.1.5,125 --call b=145 --calling pppb --only truth")
+    expect run_command("ring {plain_bob_doubles} --call b=145 --calling pppb --only truth")
       == CommandResult { stdout: "True: 120 changes on 5 bells, and no row repeats.\n" }
   })
 }
 
 test "a call may be made inside the lead, as in Stedman" with scenarios {
   with_tool(() => {
-    expect run_command("ring 3.1.7.3.1.3,1 --call b=5@3 --calling b --only truth")
+    expect run_command("ring {stedman_triples} --call b=5@3 --calling b --only truth")
       == CommandResult { stdout: "True: 84 changes on 7 bells, and no row repeats.\n" }
   })
 }
 
 test "the calling is printed a course at a time" with scenarios {
   with_tool(() => {
-    expect run_command("ring x16x16x16,12 --only calling") == CommandResult { stdout: "ppppp\n" }
-    expect run_command("ring x16x16x16,12 --call B=14 --calling PPPPB --only calling").stdout
+    expect run_command("ring {plain_bob_minor} --only calling")
+      == CommandResult { stdout: "ppppp\n" }
+    expect run_command("ring {plain_bob_minor} --call B=14 --calling PPPPB --only calling").stdout
       == "ppppb ppppb ppppb\n"
 
     // The touch comes round in its second lead, before that lead's call.
@@ -145,10 +144,11 @@ test "the calling is printed a course at a time" with scenarios {
 
 test "each course is printed with its last row and its calls" with scenarios {
   with_tool(() => {
-    expect run_command("ring x16x16x16,12 --only courses") == CommandResult { stdout: "123456\n" }
+    expect run_command("ring {plain_bob_minor} --only courses")
+      == CommandResult { stdout: "123456\n" }
 
     calls = "--call b=3.1 --call s=3.123 --calling pbpbps"
-    expect run_command("ring 3,1.5.1.5.1 {calls} --observe 3 --only courses")
+    expect run_command("ring {grandsire_doubles} {calls} --observe 3 --only courses")
       == CommandResult { stdout: "14325  I W sB W B\n12345  sT\n" }
   })
 }
@@ -195,9 +195,6 @@ test "ring says what's wrong with a call" with scenarios {
   })
 }
 
-const plain_bob = "x16x16x16,12 --call b=14 --call s=1234"
-const cambridge = "x38x14x1258x36x14x58x16x78,12 --call b=14 --call s=1234"
-
 test "published compositions have their course ends and lengths" with scenarios {
   extent = """
     145236  W H
@@ -215,29 +212,31 @@ test "published compositions have their course ends and lengths" with scenarios 
 
     """
   with_tool(() => {
-    expect run_command("ring {plain_bob} --positions '3(W H W) sH' --only courses")
-      == CommandResult { stdout: extent }
-    expect run_command("ring {cambridge} --positions 'B 3H 4(2M 2W 3H)' --only truth")
-      == CommandResult { stdout: "True: 5,056 changes on 8 bells, and no row repeats.\n" }
+    expect run_command(
+      "ring {plain_bob_minor} {own_calls} --positions '3(W H W) sH' --only courses"
+    ) == CommandResult { stdout: extent }
+    expect run_command(
+      "ring {cambridge_major} {own_calls} --positions 'B 3H 4(2M 2W 3H)' --only truth"
+    ) == CommandResult { stdout: "True: 5,056 changes on 8 bells, and no row repeats.\n" }
   })
 }
 
 test "positions start again only after a course end" with scenarios {
   with_tool(() => {
-    expect run_command("ring x18x18x18x18,12 --call b=14 --positions 'M W' --only calling")
+    expect run_command("ring {plain_bob_major} --call b=14 --positions 'M W' --only calling")
       == CommandResult { exit_code: 1, stdout: "pppppbp bpppppp ".repeat(5).trim() + "\n" }
   })
 }
 
 test "a calling can pass over a call's first chance, and positions can't" with scenarios {
   with_tool(() => {
-    expect run_command("ring x18x18x18x18,12 --calling 'bpppppp ppppppb' --only courses")
+    expect run_command("ring {plain_bob_major} --calling 'bpppppp ppppppb' --only courses")
       == CommandResult {
         exit_code: 1,
         stdout: "15243678  W\n14523678  H\n13425678  W\n12345678  H\n",
       }
 
-    expect run_command("ring x18x18x18x18,12 --positions 'W H' --only truth")
+    expect run_command("ring {plain_bob_major} --positions 'W H' --only truth")
       == CommandResult { stdout: "True: 224 changes on 8 bells, and no row repeats.\n" }
   })
 }
@@ -245,7 +244,7 @@ test "a calling can pass over a call's first chance, and positions can't" with s
 test "positions are those of the observation bell, and not of the path's" with scenarios {
   options = "--positions '( Sb st ) :4' --observe 5 --path 2 --only courses"
   with_tool(() => {
-    expect run_command("ring {plain_bob} {options}") == CommandResult {
+    expect run_command("ring {plain_bob_minor} {own_calls} {options}") == CommandResult {
       stdout: "143652  sB sT\n126354  F\n136452  sB sT\n124653  F\n164352  sB sT\n123456  F\n",
     }
   })
@@ -253,29 +252,29 @@ test "positions are those of the observation bell, and not of the path's" with s
 
 test "a touch may come round between its last call and the course end" with scenarios {
   with_tool(() => {
-    expect run_command("ring {cambridge} --positions 'W sW' --only courses")
+    expect run_command("ring {cambridge_major} {own_calls} --positions 'W sW' --only courses")
       == CommandResult { stdout: "15243678  W\n12345678  sW\n" }
   })
 }
 
 test "a return before the last call is a repeat" with scenarios {
   with_tool(() => {
-    printed = run_command("ring {plain_bob} --positions 4H --only truth")
+    printed = run_command("ring {plain_bob_minor} {own_calls} --positions 4H --only truth")
     expect printed.exit_code == 1 and printed.stdout.starts_with("Row 180 repeats row 0: 123456\n")
   })
 }
 
 test "ring says which call can't be reached" with scenarios {
   with_tool(() => {
-    expect run_command("ring {plain_bob} --positions sW --observe 1")
+    expect run_command("ring {plain_bob_minor} {own_calls} --positions sW --observe 1")
       == refuses("--positions: plain leads would never bring up call 1, 'sW'")
     for call in [":0", ":1", "s:7", ":99999999999999999999"] {
-      expect run_command("ring {plain_bob} --positions '2W 3{call} H'")
+      expect run_command("ring {plain_bob_minor} {own_calls} --positions '2W 3{call} H'")
         == refuses("--positions: plain leads would never bring up call 3, '{call}'")
     }
 
     // A bob takes the tenor into the hunt, where plain leads leave it.
-    expect run_command("ring 3,1.5.1.5.1 --call b=3.1 --positions I")
+    expect run_command("ring {grandsire_doubles} --call b=3.1 --positions I")
       == refuses("--positions: plain leads would never reach a course end after the last call, 'I'")
   })
 }
@@ -292,17 +291,16 @@ test "ring says what's wrong with its positions" with scenarios {
     ("H --call S=1256", "call 's' is defined twice"),
   )
   with_tool(() => {
-    expect run_command("ring {plain_bob} --positions {options}")
+    expect run_command("ring {plain_bob_minor} {own_calls} --positions {options}")
       == refuses("--positions: {message}")
   })
 }
 
 test "a missing space after B doesn't drop that call" with scenarios {
-  method = "x38x14x1258x36x14x58x16x78,12"
   with_tool(() => {
-    expect run_command("ring {method} --positions 'B W' --only truth").stdout
+    expect run_command("ring {cambridge_major} --positions 'B W' --only truth").stdout
       .contains("1,056 changes")
-    expect run_command("ring {method} --positions BW --only truth") == refuses(
+    expect run_command("ring {cambridge_major} --positions BW --only truth") == refuses(
       "--positions: 'BW' begins with a capital B. Use a space after it for Before, or a small b for a bob"
     )
   })
@@ -310,22 +308,20 @@ test "a missing space after B doesn't drop that call" with scenarios {
 
 test "any capital but B may be a call's letter" with scenarios {
   with_tool(() => {
-    expect run_command("ring x18x18x18x18,12 --call w=16 --positions WH --only courses")
+    expect run_command("ring {plain_bob_major} --call w=16 --positions WH --only courses")
       == CommandResult {
         stdout: "14263578  wH\n16452378  wH\n15634278  wH\n13526478  wH\n12345678  wH\n",
       }
   })
 }
 
-const bristol = "x58x14.58x58.36.14x14.58x14x18,18"
-
 test "positions may use the standard bob and single" with scenarios {
   with_tool(() => {
-    expect run_command("ring x16x16x16,12 --positions '3(W H W) sH' --only truth")
+    expect run_command("ring {plain_bob_minor} --positions '3(W H W) sH' --only truth")
       == CommandResult { stdout: "True: 720 changes on 6 bells, and no row repeats.\n" }
     expect run_command("ring 7.1.7.1.7.1.7,2 --positions 'W sH' --only courses")
       == CommandResult { stdout: "1542367  W sH\n1325467  W sH\n1453267  W sH\n1234567  W sH\n" }
-    expect run_command("ring {bristol} --positions '2H sH' --only courses") == CommandResult {
+    expect run_command("ring {bristol_major} --positions '2H sH' --only courses") == CommandResult {
       stdout: "14235678  H\n13425678  H\n13245678  sH\n14325678  H\n12435678  H\n12345678  sH\n",
     }
 
@@ -336,7 +332,7 @@ test "positions may use the standard bob and single" with scenarios {
 
 test "a bob at Wrong in Plain Bob Triples is the one that it is in Major" with scenarios {
   with_tool(() => {
-    expect run_command("ring 7.1.7.1.7.1.7,127 --positions W --only courses")
+    expect run_command("ring {plain_bob_triples} --positions W --only courses")
       == CommandResult { stdout: "1524367  W\n1354267  W\n1234567  W\n" }
   })
 }
@@ -352,14 +348,14 @@ test "W and M go by the method, whatever its covers and whoever defines its call
 
     """
   with_tool(() => {
-    expect run_command("ring 7.1.7.1.7.1.7,127 -n 8 --positions 'W sH' --only courses")
+    expect run_command("ring {plain_bob_triples} -n 8 --positions 'W sH' --only courses")
       == CommandResult {
         stdout: "15423678  W sH\n13254678  W sH\n14532678  W sH\n12345678  W sH\n",
       }
 
     expect run_command("ring 9.1.9.1.9.1.9.1.9,129 --call b=14 --positions '3M 3bW' --only courses")
       == CommandResult { exit_code: 1, stdout: caters }
-    expect run_command("ring 3,1.7.1.7.1.7.1 --call b=3.1 --positions W --only courses")
+    expect run_command("ring {grandsire_triples} --call b=3.1 --positions W --only courses")
       == CommandResult { stdout: "1436527  W\n1632547  W\n1234567  W\n" }
   })
 }
@@ -389,32 +385,32 @@ test "a method has the standard calls however it's spelled or given" with scenar
   with_tool(() => {
     write_file("bob.txt", "x1x1x1,2\n--bells 6\n")
     expect run_command("ring {method} --positions 'W sH'")
-      == run_command("ring {plain_bob} --positions 'W sH'")
+      == run_command("ring {plain_bob_minor} {own_calls} --positions 'W sH'")
   })
 }
 
 test "a call that's defined takes the place of one standard call" with scenarios {
   with_tool(() => {
-    expect run_command("ring x18x18x18x18,12 --call s=1256 --positions 'H sH' --only courses")
+    expect run_command("ring {plain_bob_major} --call s=1256 --positions 'H sH' --only courses")
       == CommandResult {
         stdout: "14235678  H\n14236578  sH\n13426578  H\n13425678  sH\n12345678  H\n",
       }
 
-    expect run_command("ring x16x16x16,12 --call B=1234 --positions 'H sH' --only rows")
-      == run_command("ring {plain_bob} --positions 2sH --only rows")
-    expect run_command("ring x16x16x16,12 --call b=14 --call b=14 --positions H")
+    expect run_command("ring {plain_bob_minor} --call B=1234 --positions 'H sH' --only rows")
+      == run_command("ring {plain_bob_minor} {own_calls} --positions 2sH --only rows")
+    expect run_command("ring {plain_bob_minor} --call b=14 --call b=14 --positions H")
       == refuses("--positions: call 'b' is defined twice")
   })
 }
 
 test "a call that's neither standard nor defined is refused" with scenarios {
   (arguments, written, name) = each(
-    ("3,1.7.1.7.1.7.1 --positions 3H", "H", "b"),
-    ("3.1.7.3.1.3,1 --positions sH", "sH", "s"),
-    ("5.1.5.1.5,125 --call b=145 --positions 'H sH'", "sH", "s"),
-    ("x38x14x1258x36x14x58x16x78,12 --positions 'W xH'", "xH", "x"),
+    ("{grandsire_triples} --positions 3H", "H", "b"),
+    ("{stedman_triples} --positions sH", "sH", "s"),
+    ("{plain_bob_doubles} --call b=145 --positions 'H sH'", "sH", "s"),
+    ("{cambridge_major} --positions 'W xH'", "xH", "x"),
     // It's the plain lead that counts, and not one with a call.
-    ("3,1.7.1.7.1.7.1 --call b=127 --positions sH", "sH", "s"),
+    ("{grandsire_triples} --call b=127 --positions sH", "sH", "s"),
   )
   with_tool(() => {
     expect run_command("ring {arguments}")
@@ -423,7 +419,8 @@ test "a call that's neither standard nor defined is refused" with scenarios {
 }
 
 test "the letters of standard calls ring the same rows through --calling" with scenarios {
-  method = each("x16x16x16,12", "7.1.7.1.7.1.7,2", bristol, "x18x18x18x18,12 --call s=1256")
+  method =
+    each(plain_bob_minor, "7.1.7.1.7.1.7,2", bristol_major, "{plain_bob_major} --call s=1256")
   with_tool(() => {
     letters = run_command("ring {method} --positions 'H sH' --only calling").stdout.trim()
     expect letters.contains("b") and letters.contains("s")
@@ -434,7 +431,7 @@ test "the letters of standard calls ring the same rows through --calling" with s
 
 test "a cover isn't the observation bell, and isn't counted for Home" with scenarios {
   with_tool(() => {
-    expect run_command("ring 5.1.5.1.5,125 -n 6 --call b=145 --positions 3H --only truth")
+    expect run_command("ring {plain_bob_doubles} -n 6 --call b=145 --positions 3H --only truth")
       == CommandResult { stdout: "True: 120 changes on 6 bells, and no row repeats.\n" }
   })
 }
@@ -442,20 +439,20 @@ test "a cover isn't the observation bell, and isn't counted for Home" with scena
 test "the observation bell is the highest working one, whichever bell covers" with scenarios {
   with_tool(() => {
     expect run_command(
-      "ring 5.1.5.1.5,125 --start 263451 --call b=145 --positions 3H --only courses"
+      "ring {plain_bob_doubles} --start 263451 --call b=145 --positions 3H --only courses"
     ) == CommandResult { stdout: "264531  H\n265341  H\n263451  H\n" }
   })
 }
 
 test "a cover doesn't give a method the standard calls" with scenarios {
   with_tool(() => {
-    expect run_command("ring 3,1.7.1.7.1.7.1 -n 8 --calling ppb")
+    expect run_command("ring {grandsire_triples} -n 8 --calling ppb")
       == refuses("--calling: 'b' is neither p, for a plain lead, nor a call that --call defines")
   })
 }
 
 test "a cover can still be followed, observed, or moved by a call that's defined" with scenarios {
-  doubles = "5.1.5.1.5,125 -n 6"
+  doubles = "{plain_bob_doubles} -n 6"
   with_tool(() => {
     expect run_command("ring {doubles} --only path").stdout == "6 6 6 6 6 6 6 6 6 6 6\n".repeat(4)
     expect run_command("ring {doubles} --observe 6 --only calling").stdout == "p p p p\n"
@@ -469,15 +466,8 @@ test "a cover can still be followed, observed, or moved by a call that's defined
 
 test "a touch can't have both a calling and positions" with scenarios {
   with_tool(() => {
-    expect run_command("ring {plain_bob} --positions H --calling b")
+    expect run_command("ring {plain_bob_minor} {own_calls} --positions H --calling b")
       == refuses("ring takes --calling or --positions, but not both")
-  })
-}
-
-test "a second calling doesn't quietly replace the first" with scenarios {
-  with_tool(() => {
-    expect run_command("ring x16x16x16,12 --call b=14 --calling bbb --calling pb --only truth")
-      == refuses("--calling was given twice (see --help)")
   })
 }
 
@@ -486,6 +476,7 @@ test "no option but --call can be given twice" with scenarios {
     ("-n 6 --bells 8", "--bells"),
     ("--start 2134 --start 1234", "--start"),
     ("-p 1 -p 2", "--path"),
+    ("--call b=14 --calling bbb --calling pb", "--calling"),
     ("--positions H --positions W", "--positions"),
     ("--observe 1 --observe 2", "--observe"),
     ("--only rows --only truth", "--only"),
@@ -519,7 +510,7 @@ test "ring says what's wrong with its input" with scenarios {
 
 test "ring takes its notation from a file or standard input" with scenarios {
   with_tool(() => {
-    write_file("bob.txt", "x16x16x16,12\n")
+    write_file("bob.txt", "{plain_bob_minor}\n")
     expect run_command("ring --file bob.txt --only truth")
       == CommandResult { stdout: "True: 60 changes on 6 bells, and no row repeats.\n" }
     expect run_command("ring --file - --only rows", input: "x --bells 4\n")
@@ -531,7 +522,7 @@ test "ring takes its notation from a file or standard input" with scenarios {
       stdout: "Row 3 repeats row 1: 3412\nFalse: 4 changes on 4 bells, with 1 repeat.\n",
     }
 
-    write_file("grandsire.txt", "3,1.5.1.5.1")
+    write_file("grandsire.txt", grandsire_doubles)
     calls = "--call b=3.1 --call s=3.123 --calling pbpbps"
     expect run_command("ring --file grandsire.txt {calls} --only truth")
       == CommandResult { stdout: "True: 120 changes on 5 bells, and no row repeats.\n" }
@@ -667,7 +658,7 @@ test "a file's option takes just the values that the command line does" with sce
 
 test "ring says what's wrong with a file" with scenarios {
   with_tool(() => {
-    write_file("bob.txt", "x16x16x16,12\n")
+    write_file("bob.txt", "{plain_bob_minor}\n")
     expect run_command("ring x14 --file bob.txt")
       == refuses("ring takes NOTATION or --file, but not both")
     expect run_command("ring", input: "x14")
@@ -689,13 +680,7 @@ test "ring doesn't wait for input that it won't use" with scenarios {
 }
 
 test "compress recovers well-known methods from their rows" with scenarios {
-  method = each(
-    "x16x16x16,12",
-    "3,1.5.1.5.1",
-    "3.1.5.3.1.3,1",
-    "x38x14x1258x36x14x58x16x78,12",
-    "x1Tx14,12",
-  )
+  method = each(plain_bob_minor, grandsire_doubles, "3.1.5.3.1.3,1", cambridge_major, "x1Tx14,12")
   with_tool(() => {
     rows = run_command("ring {method} --only rows").stdout
     expect run_command("compress", input: rows) == CommandResult { stdout: "{method}\n" }
@@ -742,7 +727,7 @@ test "compress says if the rows don't come round" with scenarios {
       == CommandResult { stdout: "x14\n", stderr: no_return }
 
     // This is a plain course of Plain Bob Minor, without its opening rounds.
-    rows = run_command("ring x16x16x16,12 --only rows").stdout.trim_prefix("123456\n")
+    rows = run_command("ring {plain_bob_minor} --only rows").stdout.trim_prefix("123456\n")
     recovered = run_command("compress", input: rows)
     expect recovered.exit_code == 0 and recovered.stderr == no_return
   })

@@ -2,7 +2,7 @@
 // Here, bells and places are counted from 1.
 import random
 import server/scenarios { CommandResult, run_command, write_file }
-import ./main
+import ./tool { with_tool }
 
 type Bells = Int where 1 <= it <= 33
 
@@ -493,7 +493,7 @@ fn check_touch(request: Request, spelling: Spelling) {
 
 fn check_draw(draw: Draw, bells: Bells, only_possible: Bool) {
   request = draw.fit(bells, only_possible)
-  scenarios.run(main.main, autostart: false, () => check_touch(request, draw.spelling))
+  with_tool(() => check_touch(request, draw.spelling))
 }
 
 test "a touch matches the model" (draw: Draw, bells: Bells) with scenarios {
@@ -570,7 +570,7 @@ fn Request.by_positions(self, drawn: [DrawnPosition]) -> Request {
 
 fn check_positions(draw: Draw, drawn: [DrawnPosition], bells: Bells) {
   request = draw.fit(bells, only_possible: true).by_positions(drawn)
-  scenarios.run(main.main, autostart: false, () => check_touch(request, draw.spelling))
+  with_tool(() => check_touch(request, draw.spelling))
 }
 
 test "a touch by positions matches the model" (draw: Draw, drawn: DrawnPositions, bells: FewBells)
@@ -610,7 +610,7 @@ test "standard calls match the model on each number of bells" with scenarios {
   var rng = random.new(u64(100 * bells + lead_end))
   request = with_lead_end(bells, lead_end, edit rng)
 
-  scenarios.run(main.main, autostart: false, () => {
+  with_tool(() => {
     check_touch(request.by_positions(even_positions(edit rng)), :terse)
     for name in ["b", "s"] {
       if request.known_calls().any(call => call.letter == name) { continue }
@@ -662,7 +662,7 @@ test "covers never change which calls are rung, or where" with scenarios {
   request = with_lead_end(working, lead_end, edit rng)
   by_positions = request.by_positions(even_positions(edit rng))
 
-  scenarios.run(main.main, autostart: false, () => {
+  with_tool(() => {
     check_covers(by_positions, working + covers)
     check_touch(by_positions.covered(working + covers), :terse)
 
@@ -685,7 +685,7 @@ test "covers never change the calls of a drawn touch" (
 
   // If nothing moves, the bells that are added aren't covers.
   if request.lead().all(named => next_row(plain, named) == plain) { return }
-  scenarios.run(main.main, autostart: false, () => {
+  with_tool(() => {
     check_covers(request.by_positions(drawn), plain.size + covers)
   })
 }
@@ -734,7 +734,7 @@ test "a file is rung as its notation and option would be on the command line" (
   layout: Layout,
 ) with scenarios {
   request = draw.fit(bells, only_possible)
-  scenarios.run(main.main, autostart: false, () => check_file(request, draw.spelling, layout))
+  with_tool(() => check_file(request, draw.spelling, layout))
 }
 
 // The shortest lead that makes the changes when it's rung a whole number of times.
@@ -810,7 +810,7 @@ fn check_walk(walk: Walk, bells: Bells) {
 }
 
 test "compress matches the model" (walk: Walk, few: FewBells, bells: Bells) with scenarios {
-  scenarios.run(main.main, autostart: false, () => {
+  with_tool(() => {
     check_walk(walk, few)
     check_walk(walk, bells)
   })
@@ -838,7 +838,7 @@ test "recovered notation of any length rings the rows again" with scenarios {
   var rng = random.new(u64(bells + changes))
   opening = shuffled(even_picks(edit rng, 0, each(0, 33)), bells)
   rows = as_lines(wander(opening, changes, edit rng))
-  scenarios.run(main.main, autostart: false, () => {
+  with_tool(() => {
     recovered = run_command("compress", input: rows).stdout
     expect (recovered.size > 128 * 1024) == (changes == 30_000)
     expect run_command("ring --file - --only rows", input: recovered).stdout == rows

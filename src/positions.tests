@@ -108,7 +108,8 @@ test "groups nest as deeply as an argument allows" {
   expect in_full("(".repeat(65_000) + "2H" + ")".repeat(65_000)) == "bH bH"
 }
 
-// A slow reader that's written from the ticket. It returns the calls of a list of items.
+// A slow reader that's written from the rules in README.md and NOTES.md, and shares no code with
+// `parse`. It returns the calls of a list of items.
 fn model_items(text: Str) -> List<Text>? {
   var items: List<Text> = [""], depth = 0
   for byte in text.bytes {
