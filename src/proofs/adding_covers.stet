@@ -9,8 +9,8 @@
 //   has no plan, and needs only step 3 for that.
 // - Step 6 shows that the same calling comes round after as many changes.
 //
-// No claim joins the steps up from the text of a command. The tests of covers in model.tests try
-// that.
+// No claim joins the steps up from the text of a command. The tests of covers in
+// against_model.tests try that.
 import ../changes { Change }
 import ../compositions { Call, Composition }
 import ../covers
