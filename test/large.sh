@@ -1,6 +1,7 @@
 #!/bin/sh
 # Runs the built program, $PROGRAM, on long touches.
 set -eu
+. "$(dirname "$0")/helpers.sh"
 
 # Prints every row on this many bells, by plain changes, and then rounds again.
 plain_changes() {
@@ -22,6 +23,15 @@ expect_rung_again() {
   cmp "$1" rung
   "$PROGRAM" compress "$1" > notation 2> note
   test "$("$PROGRAM" ring --file notation --only truth)" = "$2"
+}
+
+# Fails unless the command is refused in good time, with these words and no output.
+expect_refusal() {
+  words=$1
+  shift
+  expect_exit 2 timeout 20 "$PROGRAM" "$@"
+  test ! -s out
+  expect_text err "$words"
 }
 
 plain_changes 8 > extent
@@ -55,10 +65,8 @@ no_return="bells: note: the rows don't come round, so ring would go on past them
 rows_for_bytes 131071 > longest
 arguments=$("$PROGRAM" compress longest 2> note)
 test "$(cat note)" = "$no_return"
-code=0
-"$PROGRAM" ring $arguments --only rows > rung || code=$?
-test "$code" = 1
-head -n "$(wc -l < longest)" rung | cmp - longest
+expect_exit 1 "$PROGRAM" ring $arguments --only rows
+head -n "$(wc -l < longest)" out | cmp - longest
 
 rows_for_bytes 131072 | "$PROGRAM" compress > notation 2> note
 test "$(cat note)" = "bells: note: this notation is too long for an argument, so give it to ring with --file
@@ -69,10 +77,8 @@ test "$("$PROGRAM" ring WYZ.1 --only truth)" = 'True: 124 changes on 33 bells, a
 
 # A calling of 70,000 plain leads is 10,000 courses of Cambridge Major.
 calling=$(awk 'BEGIN { for (lead = 0; lead < 70000; lead++) printf "p" }')
-code=0
-"$PROGRAM" ring x38x14x1258x36x14x58x16x78,12 --calling "$calling" --only truth > verdict || code=$?
-test "$code" = 1
-test "$(tail -n 1 verdict)" = 'False: 2,240,000 changes on 8 bells, with 2,239,776 repeats.'
+expect_exit 1 "$PROGRAM" ring x38x14x1258x36x14x58x16x78,12 --calling "$calling" --only truth
+test "$(tail -n 1 out)" = 'False: 2,240,000 changes on 8 bells, with 2,239,776 repeats.'
 
 # A million changes that are symmetric but for two. Trying each place for a comma takes minutes.
 awk 'function hunt(course, courses,    at) { for (at = 0; at < courses; at++) print course }
@@ -86,31 +92,17 @@ BEGIN {
 timeout 60 "$PROGRAM" compress nearly_symmetric > notation 2> note
 grep -q 'x14x14.12.34x14x14' notation
 
-# Fails unless the command is refused in good time, with these words and no output.
-expect_refusal() {
-  words=$1
-  shift
-  code=0
-  timeout 20 "$PROGRAM" "$@" > printed 2> refusal || code=$?
-  test "$code" = 2
-  test ! -s printed
-  grep -qF -- "$words" refusal
-}
-
 # The most calls there can be, in 10,000 courses of Plain Bob Major. Two more bring it round.
 bob_major='x18x18x18x18,12 --call b=14'
-code=0
-"$PROGRAM" ring $bob_major --positions '100(100H)' --only courses > courses || code=$?
-test "$code" = 1
+expect_exit 1 "$PROGRAM" ring $bob_major --positions '100(100H)' --only courses
+mv out courses
 test "$(grep -c '  H$' courses)" = 10002
 test "$(tail -n 1 courses)" = '12345678  H'
 expect_refusal '10,000 calls' ring $bob_major --positions '100(100H) H'
 
 # The standard bob rings the same courses.
-code=0
-"$PROGRAM" ring x18x18x18x18,12 --positions '100(100H)' --only courses > standard || code=$?
-test "$code" = 1
-cmp courses standard
+expect_exit 1 "$PROGRAM" ring x18x18x18x18,12 --positions '100(100H)' --only courses
+cmp courses out
 
 # The 158 letters of a peal of Cambridge ring the same rows as its positions.
 cambridge='x38x14x1258x36x14x58x16x78,12 --call b=14'
