@@ -1,11 +1,28 @@
 # bells
 
-A command for change ringers. It expands place notation into rows, draws one bell's path, says
-whether the touch is true, and compresses written rows back into notation.
+`bells` is a command that tells a change ringer whether a touch is true. A touch is a piece of
+ringing in which the bells sound in a new order, or row, each time, until the opening row returns.
+It's true if no row is rung twice on the way.
 
-Build it with `stet release -o out/bells`, and put out/ on your PATH.
+You give `bells` a method's place notation and the calls to make. It works out every row, and shows
+you any that repeat. It can also draw one bell's path, and turn rows that you've written down back
+into notation.
 
-## Ringing
+## Getting started
+
+The program is written in Stet, so you need the `stet` command. Build it from this folder:
+
+    $ stet release -o out/bells
+    $ export PATH="$PWD/out:$PATH"
+
+To check a touch, give `bells ring` the notation and a letter for each lead, with `p` for a plain
+lead and `b` for a bob. This is Plain Bob Minor, with a bob at every other lead:
+
+    $ bells ring x16x16x16,12 --calling pb --only truth
+    True: 120 changes on 6 bells, and no row repeats.
+
+Without `--only truth`, you see the rows too. Each line has the row's number, the change that made
+it, the row, and the place of the bell that you're following. This short touch is false:
 
     $ bells ring x14.14x --path 2
     0      1234  . 2 . .
@@ -17,8 +34,10 @@ Build it with `stet release -o out/bells`, and put out/ on your PATH.
     Row 3 repeats row 1: 2143
     False: 4 changes on 4 bells, with 1 repeat.
 
-    $ bells ring x16x16x16,12 --only truth
-    True: 60 changes on 6 bells, and no row repeats.
+Before you rely on a verdict, read [Limits](#limits). It gives some ways to ring a different touch
+from the one that you meant.
+
+## Notation and options
 
 `x` or `-` swaps every pair. Other changes name the places that stay, in rising order, with a dot or
 a space between two changes. Outside places may be left out. With commas, each section is rung
@@ -132,8 +151,34 @@ A pipe hands it to `ring`, however long it is:
 `ring` stops when the opening row returns. If that's before your last row, or your rows don't come
 round at all, `compress` says so on standard error, since `ring`'s verdict won't be on your rows.
 
+## Exit codes
+
 The exit code is 0 for a true touch or recovered notation, 1 for a false touch, 2 for bad input, and
 3 if standard output couldn't be written. A closed pipe, as with `| head`, ends it quietly with 141.
+
+## Limits
+
+Positions can't pass over a call's first chance, so use `--calling` for a composition that does. In
+Plain Bob Major, `--calling 'bpppppp ppppppb'` is a false touch of 448 changes, with a Wrong in one
+course and a Home in the next. Copied as `--positions 'W H'`, both calls go in one course, and the
+touch is a true 224.
+
+A line break inside a change splits it in two, so a file whose lines have been wrapped may ring
+another method.
+
+Short notation may need `-n`. Without `-n 8`, Bristol Major written as `x5x4.5x5.36.4x4.5x4x1,1` is
+rung on six bells.
+
+If `--help` can't be written, the command exits with 101, and not 3.
+
+A touch is held in memory, at about 100 bytes a row. Three million rows take a second or two. All
+of it is rung before any is printed, and its calling may have to repeat thousands of times. If
+memory runs out, the command exits with 102, unless the system kills it first.
+
+Linux limits an argument to 128 KB. That's enough for any extent of seven bells, but one of eight
+can need more. `compress` prints longer notation in full, with a note on standard error to give it
+to `ring` with `--file`, and exits with 0. `--only calling` can print more than 128 KB too, with no
+note, and `--calling` can't take its letters from a file.
 
 ## What's proved, and what's tested
 
@@ -230,14 +275,3 @@ a separate model that tries every option on 1 to 33 bells (src/model.tests):
 Checked on every run, where only a bug could fail the check and cause a panic: that the opening row,
 the lead and the calls have the same number of bells, that there are positions to place and each has
 a defined call, and any index or sum that isn't proved to be in range.
-
-## Limits
-
-A touch is held in memory, at about 100 bytes a row. Three million rows take a second or two. All
-of it is rung before any is printed, and its calling may have to repeat thousands of times. If
-memory runs out, the command exits with 102, unless the system kills it first.
-
-Linux limits an argument to 128 KB. That's enough for any extent of seven bells, but one of eight
-can need more. `compress` prints longer notation in full, with a note on standard error to give it
-to `ring` with `--file`, and exits with 0. `--only calling` can print more than 128 KB too, with no
-note, and `--calling` can't take its letters from a file.
