@@ -33,7 +33,8 @@ These are the ones that neither SPEC.md nor README.md gives.
   notation, and so is refused. A refusal of a file's option may be worded differently from the
   command line's.
 - The number of bells never comes from a call. If `--start` and `--bells` disagree, they're refused.
-- An option that's given twice is refused, apart from `--call`.
+- An option that's given twice is refused, apart from `--call`. So is `--calling` with
+  `--positions`, and `--file` with a notation argument.
 - `--path` and `--observe` take a bell's number or its symbol, as in `11` or `E`, and have to name a
   bell even if nothing uses it.
 - `--only path` prints numbers, and each line begins with the place that the one before it ended in.

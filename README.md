@@ -182,96 +182,47 @@ note, and `--calling` can't take its letters from a file.
 
 ## What's proved, and what's tested
 
-These are proved for any input, as long as the run finishes.
+The compiler proves these for any input, as long as the run finishes. The proofs start from the
+command line as Stet's libraries read it, and from the bytes of a file or standard input.
 
-1. Every row has each bell exactly once.
-2. A change moves no bell more than one place.
-3. The bells in the written places stay still. An outside one stays too just where the pairing needs
-   it, and all the others move. Rising places are refused only if one is beyond the last bell, or an
-   odd number of bells lies between two of them. Every possible change can be written.
-4. The touch is the one that was asked for.
-   - It opens with `--start`, or with rounds on `--bells` or the fewest bells that the notation
-     needs.
-   - Its lead has the written changes in order, and its sections are mirrored just if there's a
-     comma.
-   - Each lead has the call that its letter names, at the lead end or where `@` puts it.
-   - Each row follows from the one before by the lead's change or the call's.
-   - It stops at the first return of the opening row once every lead and call of `--calling` has
-     begun, or the last call of `--positions`.
-   - `--only rows` prints exactly its rows.
-5. The table and `--only truth` end with a line for each repeat, and then the verdict. Each repeat
-   is listed once, in order, against its row's first ringing. The verdict begins with True just if
-   no row repeats before the final return. Once a touch is rung, the exit code is 0 if it's true and
-   1 if it's false, or else 3 just if it couldn't be written to standard output.
-6. What `compress` prints rings the given rows again through `ring --file`, however long it is.
-   - If the opening row returns before your last row, `ring` stops there, and `compress` writes a
-     note that names the line. If it never returns, `ring` goes on past your rows, and a note says
-     so. With neither note, `ring` rings exactly your rows.
-   - The only other note comes just if the notation is too long for an argument.
-   - No shorter lead makes the rows in a whole number of leads.
-   - Well-formed rows are refused only if there are fewer than two, they differ in size, or a bell
-     moves more than one place.
-7. A file's notation and option are rung by the same code as the command line's.
-   - Nothing in the file is left out but a byte-order mark, and spaces after the notation.
-   - A final `--bells` or `--start` is found whatever spaces are around it, and changes no other
-     option. It's then treated as on the command line, and is refused if it's given there too, or
-     if `--bells` isn't a number from 1 to 33. A file can't give it as `-n`.
-   - `ring` reads no file and no standard input unless it has `--file` and no notation argument.
-8. The calls that are read from `--positions` are all made, in order, and no others are. Each goes
-   in the first lead that would leave the observation bell in its position, and the part ends at the
-   first course end after the last call. Later parts are called the same way, until the touch comes
-   round.
-9. The search for each call's lead always ends. It refuses positions only if no number of plain
-   leads would bring up a call, or the course end after the last, and it says which. Reading
-   positions ends too, and never gives more than 10,000 calls.
-10. `--only calling` prints a letter for each lead that was begun, which is `p` unless a call began
-    in it. With the same calls defined, `--calling` accepts those letters and rings the same rows,
-    if they fit in an argument (see Limits).
-11. The calls that `--positions` and `--calling` can use are yours, the standard ones whose letters
-    you've left free, and no others. A method has the standard ones just if it passes the rule
-    above, and they have the changes given there. They never count as a second definition. Wherever
-    a letter that you've defined is rung, it's rung as you defined it.
+- **Rows.** Every row has each bell once, and no bell moves more than one place. The places that you
+  write stay still, an outside place stays only where the pairing needs it, and the others move.
+- **Ringing.** The touch opens with the row that you asked for, and follows your notation and calls.
+  It stops at the first return of that row once the calling is done. `--only rows` prints its rows.
+- **Truth.** The table and `--only truth` list each repeat once, against its row's first ringing.
+  The verdict is True just if no row repeats before the final return. The exit code agrees, unless
+  the output couldn't be written.
+- **Calls.** The known calls are yours, and the method's standard ones whose letters you've left
+  free. A call that you define is rung as you defined it. With the same calls, the letters from
+  `--only calling` ring the same rows through `--calling`, if they fit in an argument.
+- **Positions.** The calls that are read from `--positions` are all made, in order, at their first
+  chance, and no others are. The search for their leads always ends, and says that a call or the
+  course end can't be reached only if that's so.
+- **Files.** A file's notation and final option are rung by the same code as the command line's, and
+  only spaces and a byte-order mark are left out. `ring` reads no input unless it has `--file`.
+- **Compressing.** What `compress` prints rings exactly your rows through `ring --file`, or else it
+  writes a note that `ring` would stop early or go on. No shorter lead makes the rows in a whole
+  number of leads.
+- **Reading.** Notation, a call's definition, a calling, a row and a bell's name are each accepted
+  just if they're valid.
+- **Covers.** Take a lead that moves some bell, and add covers that no call moves. The default
+  observation bell, the known calls, the leads that positions put them in, and a calling's length
+  each stay the same. Those steps are proved one by one, and that they add up is only tested.
 
-That a cover which no call moves doesn't change the calling is proved a step at a time.
-With covers added to a lead that moves some bell, and to your calls:
-- the working bells, the default observation bell and the places of `H`, `W` and `M` are the same;
-- the known calls are the same, with the covers still;
-- the same positions put the same calls in the same leads, or can't be placed either way;
-- the same calling comes round after as many changes.
+The rest is only tested, on well-known methods and against a separate, slow model on 1 to 33 bells:
 
-Notation, calls, callings, rows, `--start`, `--path` and `--observe` are each proved to be accepted
-if they're valid, and refused if they aren't. The path's bell is the one that `--path` names, and
-the observation bell the one that `--observe` names. Otherwise they're the highest numbered bell and
-the highest numbered working bell. Beyond those, it's proved that `ring` refuses a request only if:
-- its positions can't be read;
-- its notation has `-n` or `-p` in it;
-- rule 3 refuses its places, rule 7 its file's option, or rule 9 its positions;
-- a call is defined twice;
-- it has both `--calling` and `--positions`, or a `--call` with neither;
-- it has both a notation argument and `--file`, or neither;
-- its file can't be read, or isn't UTF-8.
-
-The proofs start from what Stet's libraries make of the command line, and from the bytes that they
-read from a file or standard input. These are only tested, on well-known ringing methods and against
-a separate model that tries every option on 1 to 33 bells (src/model.tests):
-- reading the command line, a file or standard input, and so the pipe from `compress` to `ring`;
-- that a file's `--bells` takes the same numbers as the command line's, and that a `--bells` or
-  `--start` anywhere but at the file's end is refused;
-- that notation is refused for `-n` or `-p` just if that's a whole word;
-- that the command as a whole accepts a valid request, and doesn't panic;
-- that ringing comes to an end;
-- that the calls read from `--positions` have the letters, counts and positions that you wrote, and
-  which texts are refused (src/positions.tests has a model of its own);
+- reading the command line and files, the pipe between the commands, and the refusal of an option
+  that's inside notation;
+- reading `--positions`, and the place that each position, such as `H` or `B`, stands for;
+- that the command as a whole accepts a valid request, comes to an end, and doesn't panic;
 - that the standard calls change nothing but `W` and `M` for a command that doesn't use them;
-- that the steps about covers add up for the whole command, from the text that you give it;
-- the place that each position, such as `H` or `B`, stands for;
-- the lines of `--only courses`, and the spaces in `--only calling`;
-- the order of the bells' symbols;
-- the table's own lines, the path as it's printed, and the counts in the verdict;
-- the wording of each note and refusal, and exit code 2 for a bad command line;
-- that recovered notation gets a comma whenever one would shorten it, and an option only if it needs
-  one.
+- the table's own lines, the path, the courses, the verdict's counts, the order of the bells'
+  symbols, the wording of notes and refusals, and exit code 2 for a bad command line;
+- that recovered notation has a comma whenever one would shorten it, and an option only if needed.
 
-Checked on every run, where only a bug could fail the check and cause a panic: that the opening row,
-the lead and the calls have the same number of bells, that there are positions to place and each has
-a defined call, and any index or sum that isn't proved to be in range.
+A few things are checked on every run, where only a bug could fail the check and cause a panic. They
+are that the opening row, the lead and the calls have the same number of bells, that there are
+positions to place and each has a known call, and any index or sum that isn't proved to be in range.
+
+`stet prove --thorough` checks the proofs, and `stet test --thorough --scripts` runs the tests. To
+read the code, start at src/main.stet.
